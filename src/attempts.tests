@@ -1,0 +1,55 @@
+fn mark(id: Size, second: Int) -> Mark { Mark { id, time: Moment.from_seconds(second) } }
+
+// Follows events such as "a@0 !@1 ab@5". The letters are the steps that an event matches, "!"
+// disqualifies, and the number is its time in seconds. The limit is 10 seconds.
+fn track(script: Str) -> Tracker {
+  var tracker = Tracker {}
+  for id, word in script.words().list() {
+    (letters, some(second)) = word.cut('@') else panic("no time")
+    sighting = Sighting {
+      mark: mark(id, second.to_int() else panic("bad time")),
+      steps: letters.bytes.filter_map(letter => Size.of(Int(letter) - 'a')),
+      disqualifier: if letters.has('!') { 0 } else { none },
+    }
+
+    tracker.observe(sighting, 10s)
+  }
+
+  tracker
+}
+
+fn best_ids(script: Str) -> List<Size> { track(script).best.map(each_mark => each_mark.id) }
+
+test "steps count only in order" {
+  expect best_ids("") == []
+  expect best_ids("b@0 c@1") == []
+  expect best_ids("a@0 c@1 b@2") == [0, 2]
+  expect best_ids("a@0 b@0 c@0") == [0, 1, 2]
+}
+
+test "the limit runs from the first step, and includes its last instant" {
+  expect best_ids("a@0 b@6 c@10") == [0, 1, 2]
+  expect best_ids("a@0 b@6 c@11") == [0, 1]
+  expect track("a@0 b@6 c@11").obstacle == :late(mark(2, 11))
+}
+
+test "one event doesn't satisfy two steps" {
+  expect best_ids("abc@0") == [0]
+  expect best_ids("abc@0 abc@0") == [0, 1]
+}
+
+test "an early failed start doesn't hide a later success" {
+  expect best_ids("a@0 b@1 a@8 b@12 c@13") == [2, 3, 4]
+  expect best_ids("a@0 b@1 !@2 a@3 b@4 c@5") == [3, 4, 5]
+}
+
+test "a later start doesn't hide an earlier attempt's progress" {
+  expect best_ids("a@0 b@1 a@2 c@3") == [0, 1, 3]
+  expect best_ids("a@0 b@1 !@2 a@3") == [0, 1]
+}
+
+test "a disqualified attempt keeps its steps, and gets no more" {
+  expect best_ids("a@0 b@1 !@2 c@3") == [0, 1]
+  expect track("a@0 b@1 !@2 c@3").obstacle == :disqualified(0, mark(2, 2))
+  expect best_ids("a@0 b!@1") == [0]
+}
