@@ -1,4 +1,6 @@
 // Finds how far one session got. It sees each event once, and keeps one attempt for each step.
+// attempts_proof.stet says what a valid attempt is, and proves that the furthest one is found.
+part attempts_proof
 
 // An event's place in the store. Ids rise in the order that events were added, which on one
 // console is also the order of their times.
@@ -17,17 +19,22 @@ pub type Chain = List<Mark> where it.size > 0
 // The event that kept an attempt from its next step.
 pub type Obstacle = disqualified(pattern: Size, mark: Mark) | late(Mark)
 
-pub data Tracker {
+pub type Tracker {
   // `live[k]` is the attempt with the latest start among those that have satisfied step k and
   // haven't been disqualified. It has the most time left, so it can do whatever its rivals can.
   live: List<Chain> = [],
   // The attempt that got furthest. Of several, it's the one that started last.
-  best: List<Mark> = [],
+  pub readonly best: List<Mark> = [],
   // The first obstacle after the end of `best`.
-  obstacle: Obstacle? = none,
+  pub readonly obstacle: Obstacle? = none,
 }
+  claim every step, chain in @live { chain.size == step + 1 }
+
+pub fn Tracker.new() -> Tracker { Tracker {} }
 
 pub fn Tracker.observe(edit self, sighting: Sighting, limit: Duration) {
+  claim has_observed(old self, self, sighting, limit)
+
   if sighting.disqualifier is some(pattern) {
     @live.clear()
     @note(:disqualified(pattern, sighting.mark))
@@ -38,7 +45,9 @@ pub fn Tracker.observe(edit self, sighting: Sighting, limit: Duration) {
   if sighting.steps.has(@best.size) { @note(:late(sighting.mark)) }
 
   // Going backward keeps an attempt that this event has just extended from being extended again.
-  for step in reverse 0..=@live.size {
+  for step in reverse 0..@live.size + 1 {
+    invariant has_offered(old self, self, sighting, limit, step)
+
     if sighting.steps.has(step) { @advance(step, sighting.mark, limit) }
   }
 }

@@ -1,0 +1,278 @@
+// What a valid attempt is, in the specification's terms, and the proof that a Tracker finds the
+// furthest one.
+part of attempts
+
+// Follows a whole session. The program makes the same calls, one event at a time.
+pub fn follow(session: [Sighting], limit: Duration) -> Tracker {
+  proved require is_in_order(session)
+
+  // A step is credited only for a real chain of events.
+  claim result.best.is_empty() or is_attempt(result.best, session, limit)
+
+  // No valid attempt gets further, wherever it starts and whatever failed before it.
+  claim every chain: List<Mark> {
+    if is_attempt(chain, session, limit) { chain.size <= result.best.size }
+  }
+
+  // One event never satisfies two steps.
+  claim every i in 0..result.best.size {
+    every j in 0..i { result.best[i].id != result.best[j].id }
+  }
+
+  var tracker = Tracker.new()
+  for at, sighting in session {
+    invariant is_sound(tracker, session[..at], limit)
+    invariant is_complete(tracker, session[..at], limit)
+
+    spec before = tracker
+    tracker.observe(sighting, limit)
+    prove session[..at + 1] == session[..at] + [sighting]
+    prove comes_next(sighting, session[..at])
+    proof stays_sound(before, tracker, session[..at], sighting, limit)
+    proof stays_complete(before, tracker, session[..at], sighting, limit)
+  }
+
+  tracker
+}
+
+// Ids rise, and time never goes back.
+pub spec fn is_in_order(session: [Sighting]) -> Bool {
+  every j in 0..session.size {
+    every i in 0..j {
+      session[i].mark.id < session[j].mark.id and session[i].mark.time <= session[j].mark.time
+    }
+  }
+}
+
+// The chain has an event for each of the first steps, in order and within the limit, and nothing
+// disqualifies it from its first event to its last.
+pub spec fn is_attempt(chain: [Mark], session: [Sighting], limit: Duration) -> Bool {
+  chain.size > 0
+    and (every step in 0..chain.size { satisfies(chain[step], step, session) })
+    and (every j in 0..chain.size {
+      every i in 0..j { chain[i].id < chain[j].id }
+    })
+    and (every mark in chain { mark.time - chain[0].time <= limit })
+    and every sighting in session {
+      if sighting.disqualifier is not none {
+        sighting.mark.id < chain[0].id or sighting.mark.id > chain[chain.size - 1].id
+      }
+    }
+}
+
+pub spec fn satisfies(mark: Mark, step: Int, session: [Sighting]) -> Bool {
+  any sighting in session { sighting.mark == mark and sighting.steps.has(step) }
+}
+
+// The attempt hasn't been disqualified since its last event either, so it may go on.
+spec fn is_live(chain: [Mark], session: [Sighting], limit: Duration) -> Bool {
+  is_attempt(chain, session, limit) and every sighting in session {
+    if sighting.disqualifier is not none { sighting.mark.id < chain[0].id }
+  }
+}
+
+// Every chain that the tracker holds is real.
+spec fn is_sound(tracker: Tracker, session: [Sighting], limit: Duration) -> Bool {
+  (tracker.best.is_empty() or is_attempt(tracker.best, session, limit))
+    and every chain in tracker.live { is_live(chain, session, limit) }
+}
+
+// The tracker has dropped no attempt that could matter.
+spec fn is_complete(tracker: Tracker, session: [Sighting], limit: Duration) -> Bool {
+  every chain: List<Mark> { covers(tracker, chain, session, limit) }
+}
+
+spec fn covers(tracker: Tracker, chain: [Mark], session: [Sighting], limit: Duration) -> Bool {
+  (if is_attempt(chain, session, limit) { chain.size <= tracker.best.size })
+    and if is_live(chain, session, limit) {
+      chain.size <= tracker.live.size and chain[0].id <= tracker.live[chain.size - 1][0].id
+    }
+}
+
+spec fn comes_next(next: Sighting, session: [Sighting]) -> Bool {
+  (every earlier in session {
+    earlier.mark.id < next.mark.id and earlier.mark.time <= next.mark.time
+  })
+    and every a in session {
+      every b in session {
+        if a.mark.id <= b.mark.id { a.mark.time <= b.mark.time }
+      }
+    }
+}
+
+// The chain that this event would make at this step.
+spec fn extended(tracker: Tracker, step: Int, mark: Mark) -> [Mark] {
+  if 0 < step <= tracker.live.size { tracker.live[step - 1] + [mark] } else { [mark] }
+}
+
+spec fn can_extend(tracker: Tracker, step: Int, next: Sighting, limit: Duration) -> Bool {
+  0 <= step <= tracker.live.size
+    and next.steps.has(step)
+    and next.mark.time - extended(tracker, step, next.mark)[0].time <= limit
+}
+
+// The event has been offered to each step from `first` on, and to no other.
+spec fn has_offered(
+  before: Tracker,
+  after: Tracker,
+  next: Sighting,
+  limit: Duration,
+  first: Int,
+) -> Bool {
+  after.live.size >= before.live.size
+    and after.best.size >= before.best.size
+    and (after.best == before.best or is_extension(after.best, before, next, limit))
+    and (every step in 0..before.live.size { after.live[step][0].id >= before.live[step][0].id })
+    and (every step in 0..after.live.size {
+      (step < before.live.size and after.live[step] == before.live[step])
+        or (step >= first and is_extension(after.live[step], before, next, limit))
+    })
+    and every step in first..before.live.size + 1 {
+      if can_extend(before, step, next, limit) {
+        step < after.best.size
+          and step < after.live.size
+          and after.live[step][0].id >= extended(before, step, next.mark)[0].id
+      }
+    }
+}
+
+spec fn is_extension(chain: [Mark], tracker: Tracker, next: Sighting, limit: Duration) -> Bool {
+  can_extend(tracker, chain.size - 1, next, limit)
+    and chain == extended(tracker, chain.size - 1, next.mark)
+}
+
+spec fn has_observed(before: Tracker, after: Tracker, next: Sighting, limit: Duration) -> Bool {
+  if next.disqualifier is none {
+    has_offered(before, after, next, limit, 0)
+  } else {
+    after.live.is_empty() and after.best == before.best
+  }
+}
+
+proof fn old_attempt_stays(chain: [Mark], session: [Sighting], next: Sighting, limit: Duration) {
+  require comes_next(next, session), is_attempt(chain, session, limit)
+  claim is_attempt(chain, session + [next], limit)
+  claim if next.disqualifier is none and is_live(chain, session, limit) {
+    is_live(chain, session + [next], limit)
+  }
+}
+
+proof fn extension_is_live(
+  chain: [Mark],
+  tracker: Tracker,
+  session: [Sighting],
+  next: Sighting,
+  limit: Duration,
+) {
+  require comes_next(next, session), is_sound(tracker, session, limit), next.disqualifier is none
+  require is_extension(chain, tracker, next, limit)
+  claim is_live(chain, session + [next], limit)
+
+  prove (session + [next])[session.size] == next
+  prove satisfies(next.mark, chain.size - 1, session + [next])
+
+  if chain.size > 1 {
+    old_attempt_stays(tracker.live[chain.size - 2], session, next, limit)
+  }
+}
+
+proof fn stays_sound(
+  before: Tracker,
+  after: Tracker,
+  session: [Sighting],
+  next: Sighting,
+  limit: Duration,
+) {
+  require comes_next(next, session), is_sound(before, session, limit)
+  require has_observed(before, after, next, limit)
+  claim is_sound(after, session + [next], limit)
+
+  if after.best != before.best {
+    extension_is_live(after.best, before, session, next, limit)
+  } else if not after.best.is_empty() {
+    old_attempt_stays(after.best, session, next, limit)
+  }
+
+  prove every step in 0..after.live.size { is_live(after.live[step], session + [next], limit) } by {
+    if step < before.live.size and after.live[step] == before.live[step] {
+      old_attempt_stays(before.live[step], session, next, limit)
+    } else {
+      extension_is_live(after.live[step], before, session, next, limit)
+    }
+  }
+}
+
+// An attempt either lies among the earlier events, or is a live one with the new event added.
+proof fn split_attempt(chain: [Mark], session: [Sighting], next: Sighting, limit: Duration) {
+  require comes_next(next, session), is_attempt(chain, session + [next], limit)
+  claim if chain[chain.size - 1] != next.mark { is_attempt(chain, session, limit) }
+  claim if chain[chain.size - 1] == next.mark {
+    next.disqualifier is none
+      and next.steps.has(chain.size - 1)
+      and (chain.size == 1 or is_live(chain[..chain.size - 1], session, limit))
+  }
+
+  prove (session + [next])[session.size] == next
+  prove every at in 0..session.size { (session + [next])[at] == session[at] }
+  prove satisfies(chain[chain.size - 1], chain.size - 1, session + [next])
+  prove chain[chain.size - 1].id <= next.mark.id
+  prove every step in 0..chain.size {
+    if chain[step] != next.mark { satisfies(chain[step], step, session) }
+  }
+}
+
+proof fn stays_covered(
+  chain: List<Mark>,
+  before: Tracker,
+  after: Tracker,
+  session: [Sighting],
+  next: Sighting,
+  limit: Duration,
+) {
+  require comes_next(next, session),
+    is_sound(before, session, limit),
+    is_complete(before, session, limit)
+  require has_observed(before, after, next, limit)
+  claim covers(after, chain, session + [next], limit)
+
+  if is_attempt(chain, session + [next], limit) {
+    split_attempt(chain, session, next, limit)
+    last = chain.size - 1
+    if chain[last] != next.mark {
+      prove covers(before, chain, session, limit)
+      prove (session + [next])[session.size] == next
+      prove satisfies(chain[0], 0, session)
+      prove if is_live(chain, session + [next], limit) {
+        next.disqualifier is none and is_live(chain, session, limit)
+      }
+    } else {
+      if last > 0 {
+        // The attempt that the tracker kept started no earlier, so it's in time if this one is.
+        prove covers(before, chain[..last], session, limit)
+        prove satisfies(chain[0], 0, session)
+        prove satisfies(before.live[last - 1][0], 0, session)
+        prove chain[0].time <= before.live[last - 1][0].time
+      }
+
+      prove can_extend(before, last, next, limit)
+    }
+  }
+}
+
+proof fn stays_complete(
+  before: Tracker,
+  after: Tracker,
+  session: [Sighting],
+  next: Sighting,
+  limit: Duration,
+) {
+  require comes_next(next, session),
+    is_sound(before, session, limit),
+    is_complete(before, session, limit)
+  require has_observed(before, after, next, limit)
+  claim is_complete(after, session + [next], limit)
+
+  prove every chain: List<Mark> { covers(after, chain, session + [next], limit) } by {
+    stays_covered(chain, before, after, session, next, limit)
+  }
+}
