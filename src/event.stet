@@ -1,0 +1,49 @@
+// An event as it's written in JSON Lines: {"time": …, "console": …, "kind": …} and any other
+// fields.
+import json
+import time
+
+pub type Name = Text where not it.is_empty()
+
+pub data Event {
+  time: Moment,
+  console: Name,
+  kind: Name,
+  fields: Text = "",  // the other fields as a JSON object, or "" if there are none
+}
+
+// Fails with a json.Error that says what's wrong with the line.
+pub fn Event.parse(line: [u8]) -> Event {
+  document = json.parse_with(line, json.Options {})
+  var fields = ""
+  for member in document.root().entries() {
+    if member.name is "time" | "console" | "kind" { continue }
+    fields.push(if fields.is_empty() { '{' } else { ',' })
+    json.quote_into(edit fields, member.name)
+    fields.push(':')
+    fields.add(member.value.json())
+  }
+
+  if not fields.is_empty() { fields.push('}') }
+
+  Event {
+    time: read_time(document.at("time")),
+    console: read_name(document.at("console")),
+    kind: read_name(document.at("kind")),
+    fields,
+  }
+}
+
+fn read_time(node: json.Node) -> Moment {
+  time.parse(node.text()) else fail node.error("must be a time such as 2026-03-01T09:00:00.250Z")
+}
+
+pub fn read_name(node: json.Node) -> Name {
+  Name.of(node.text()) else fail node.error("can't be empty")
+}
+
+pub fn Event.json(self) -> Text {
+  names = `"console":` + json.quote(@console) + `,"kind":` + json.quote(@kind)
+  rest = if @fields.is_empty() { "}" } else { ",{@fields[1..]}" }
+  "\{\"time\":\"{time.format(@time)}\",{names}{rest}"
+}
