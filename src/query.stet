@@ -1,0 +1,95 @@
+// A query, and how it's read from JSON. README.md describes the format.
+import json
+import time
+import ./event { Name, read_name }
+
+// Matches the events of one kind that have these fields. The values are normalized JSON.
+pub data Pattern { kind: Name, fields: Map<Text, Text> = Map() }
+
+pub type Steps = List<Pattern> where it.size > 0
+pub type Limit = Duration where it >= 0s
+
+pub data Boundaries {
+  start: List<Pattern> = [],  // With none, any event starts a session if none is open.
+  end: List<Pattern> = [],
+  idle: Limit? = none,  // A longer silence ends a session.
+}
+
+pub data Query { session: Boundaries, steps: Steps, within: Limit, disqualify: List<Pattern> = [] }
+
+// Fails with a json.Error that says where the mistake is.
+pub fn Query.parse(source: [u8]) -> Query {
+  document = json.parse_with(source, json.Options { allow_comments: true })
+  root = document.root()
+  root.deny_unknown_names(["session", "steps", "within", "disqualify"])
+
+  session = read_boundaries(root.at("session"))
+  steps = Steps.of(root.at("steps").list(f: read_pattern))
+    else fail root.at("steps").error("needs at least one step")
+  disqualify = read_patterns(root.at("disqualify"))
+  for at, step in steps {
+    if disqualify.any(pattern => pattern.covers(step)) {
+      fail root.at("steps").item(at).error("can't be reached, since all its events disqualify")
+    }
+  }
+
+  Query { session, steps, within: read_limit(root.at("within")), disqualify }
+}
+
+fn read_boundaries(node: json.Node) -> Boundaries {
+  node.deny_unknown_names(["start", "end", "idle"])
+  boundaries = Boundaries {
+    start: read_patterns(node.at("start")),
+    end: read_patterns(node.at("end")),
+    idle: if node.get("idle") is some(idle) { read_limit(idle) } else { none },
+  }
+
+  if boundaries == Boundaries {} { fail node.error("needs a start, an end or an idle time") }
+
+  boundaries
+}
+
+fn read_limit(node: json.Node) -> Limit {
+  duration = time.parse_duration(node.text())
+    else fail node.error("must be a duration such as 500ms, 90s or 1h30m")
+  Limit.of(duration) else fail node.error("can't be negative")
+}
+
+fn read_patterns(node: json.Node) -> List<Pattern> {
+  if node.value() is :missing { [] } else { node.list(f: read_pattern) }
+}
+
+fn read_pattern(node: json.Node) -> Pattern {
+  if node.value() is :text(_) { return Pattern { kind: read_name(node) } }
+
+  var fields = Map<Text, Text>()
+  for member in node.entries() {
+    match member.name {
+      "kind" => {}
+      "time" | "console" => fail member.value.error("can't be used in a pattern")
+      else => fields[member.name] = json.normalize(member.value.json())
+    }
+  }
+
+  Pattern { kind: read_name(node.at("kind")), fields }
+}
+
+// Whether this matches every event that `other` does.
+fn Pattern.covers(self, other: Pattern) -> Bool {
+  @kind == other.kind and @fields.all((name, value) => other.fields.get(name) == value)
+}
+
+// Whether an event of this pattern's kind matches, given the object that holds its fields.
+pub fn Pattern.accepts(self, fields: json.Node) -> Bool {
+  @fields.all((name, wanted) => {
+    found = fields.get(name) else return false
+    (json.normalize(found.json()) catch _ { panic("a parsed value is valid JSON") }) == wanted
+  })
+}
+
+// Such as `stage name="kernel"`.
+pub fn Pattern.label(self) -> Text {
+  var label: Text = @kind
+  for name, value in @fields { label.add(" {name}={value}") }
+  label
+}

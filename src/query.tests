@@ -1,0 +1,45 @@
+const valid = `"session":{"start":["on"]},"steps":["a"],"within":"1s"`
+
+// What's wrong with the valid query, once `before` has been replaced in it.
+fn problem(before: Str, after: Str) -> Text {
+  _ = Query.parse("\{" + valid.replace(before, after) + "}") catch e { return e.public_message() }
+  "accepted"
+}
+
+fn accepts(pattern: Str, fields: Str) -> Bool {
+  read_pattern(json.parse(pattern).root()).accepts(json.parse(fields).root())
+}
+
+test "every part of a query is read" {
+  source = `
+    {"session": {"start": ["on"], "end": ["off"], "idle": "5m"}, // a comment
+     "steps": ["on", {"kind": "stage", "name": "kernel"}], "within": "1m30s",
+     "disqualify": [{"kind": "stage", "ok": false}]}
+    `
+  query = Query.parse(source)
+  expect query.session
+    == Boundaries { start: [Pattern { kind: "on" }], end: [Pattern { kind: "off" }], idle: 5m }
+  expect query.steps.map(step => step.label()) == ["on", `stage name="kernel"`]
+  expect query.within == 90s
+  expect query.disqualify.map(pattern => pattern.label()) == ["stage ok=false"]
+}
+
+test "a mistake in a query is named" {
+  expect problem("1s", "0s") == "accepted"
+  expect problem("1s", "-1s").contains("can't be negative")
+  expect problem("1s", "soon").contains("must be a duration")
+  expect problem("within", "whithin").contains("whithin")
+  expect problem(`["a"]`, "[]").contains("at least one step")
+  expect problem(`["on"]`, "[]").contains("needs a start")
+  expect problem(`"a"`, `{"name":"a"}`).contains("steps[0].kind")
+  expect problem(`"a"`, `{"kind":"a","console":"c"}`).contains("can't be used")
+  expect problem(`["a"]`, `["b",{"kind":"a","n":1}],"disqualify":["a"]`).contains("steps[1]")
+}
+
+test "a pattern compares values, and not their spellings" {
+  expect accepts(`"k"`, `{"n":1}`)
+  expect accepts(`{"kind":"k","n":1,"s":"\u0041"}`, `{"s":"A","other":2,"n":1.0}`)
+  expect not accepts(`{"kind":"k","n":1,"s":"A"}`, `{"s":"B","n":1}`)
+  expect not accepts(`{"kind":"k","n":1}`, `{"n":"1"}`)
+  expect not accepts(`{"kind":"k","n":null}`, `{}`)
+}
