@@ -1,0 +1,117 @@
+// Counts how many sessions reached each step, and groups them by the place where they stopped.
+import ./sessions { Session }
+
+// `reached[n]` is the number of sessions that reached at least n steps, so `reached[0]` is all.
+pub type Funnel { pub readonly reached: List<Int> }
+  // Counts never rise along the sequence.
+  claim every n in 1..@reached.size { @reached[n] <= @reached[n - 1] }
+
+fn Funnel.new(step_count: Size) -> Funnel {
+  claim result.reached.size == step_count + 1 and result.reached.all(count => count == 0)
+
+  Funnel { reached: List.filled(step_count + 1, 0) }
+}
+
+fn Funnel.add(edit self, steps: Size) {
+  require steps < @reached.size
+  claim counts_once(old self, self, steps)
+
+  for n in 0..steps + 1 {
+    invariant @reached.size == (old @reached).size
+    invariant every k in 0..@reached.size { @reached[k] == (old @reached)[k] + Int(k < n) }
+
+    @reached[n] += 1
+  }
+}
+
+// One more session has reached each step up to this one, and no more have reached any other.
+spec fn counts_once(before: Funnel, after: Funnel, steps: Int) -> Bool {
+  after.reached.size == before.reached.size and every n in 0..after.reached.size {
+    after.reached[n] == before.reached[n] + if n <= steps { 1 } else { 0 }
+  }
+}
+
+// The number of sessions that got exactly this far.
+pub fn Funnel.stopped_at(self, steps: Size) -> Int {
+  require steps < @reached.size
+
+  if steps == @reached.size - 1 { @reached[steps] } else { @reached[steps] - @reached[steps + 1] }
+}
+
+pub type Outcome =
+  | complete
+  | disqualified(pattern: Size)
+  | late  // The next step came after the time limit.
+  | idle
+  | restarted
+  | ended
+  | pending
+
+pub fn outcome(session: Session, step_count: Size) -> Outcome {
+  claim (result is :pending) == (session.ending is none)
+  claim (result is :complete) == (session.ending is not none and session.chain.size == step_count)
+
+  ending = session.ending else return :pending
+  if session.chain.size == step_count { return :complete }
+
+  match (session.obstacle, ending) {
+    (some(:disqualified(pattern, _)), _) => :disqualified(pattern)
+    (some(:late(_)), _) => :late
+    (none, :idle(_)) => :idle
+    (none, :restarted(_)) => :restarted
+    (none, :ended(_)) => :ended
+  }
+}
+
+pub data Place { steps: Size, outcome: Outcome }
+
+// The sessions that stopped at one place.
+pub data Group {
+  by_console: Map<Size, Int> = Map(),
+  examples: List<Session> = [],  // the latest, with the newest first
+}
+
+fn Group.add(edit self, session: Session, max_examples: Size) {
+  @by_console.increment(session.console)
+
+  // Sessions are saved in an order that depends on when the query ran, and examples mustn't.
+  at = @examples.partition_point(
+    example => (example.first.time, example.first.id) > (session.first.time, session.first.id)
+  )
+  if at < max_examples {
+    @examples.insert(at, session)
+    @examples.truncate(max_examples)
+  }
+}
+
+pub type Tally {
+  step_count: Size,
+  max_examples: Size,
+  pub readonly finished: Funnel,
+  pub readonly pending: Funnel,
+  pub readonly places: Map<Place, Group> = Map(),
+}
+
+pub fn Tally.new(step_count: Size, max_examples: Size) -> Tally {
+  Tally {
+    step_count,
+    max_examples,
+    finished: Funnel.new(step_count),
+    pending: Funnel.new(step_count),
+  }
+}
+
+pub fn Tally.add(edit self, session: Session) {
+  // A session counts once, at its furthest step, and an open one counts only as pending.
+  claim if session.ending is none {
+    counts_once(old @pending, @pending, session.chain.size) and @finished == old @finished
+  } else {
+    counts_once(old @finished, @finished, session.chain.size) and @pending == old @pending
+  }
+
+  steps = session.chain.size
+  if session.ending is none { @pending.add(steps) } else { @finished.add(steps) }
+
+  place = Place { steps, outcome: outcome(session, @step_count) }
+  @places.get_or_insert(place, Group {}).add(session, @max_examples)
+}
