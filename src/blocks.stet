@@ -1,0 +1,38 @@
+// Every file in a store is a series of blocks. A block is the size of its contents in 8 bytes,
+// their CRC-32C in 4, and then the contents, which are one value.
+import bytes { Anywhere, Bytes }
+import crc
+import io
+
+const header_size = 12
+
+pub data Damaged { file: Text }
+
+pub fn append<T: Bytes<Anywhere>>(edit out: List<u8>, value: T) {
+  contents = bytes.encode(value)
+  out.put_le64(u64(contents.size))
+  out.put_le32(crc.crc32c(0, contents))
+  out.extend(contents)
+}
+
+// Reads the block at `at`, and moves `at` past it.
+pub fn read<T: Bytes<Anywhere> + Owned>(file: io.File, edit at: Size) -> T {
+  header = file.read_exact(at, header_size) else fail damaged(file)
+
+  // A damaged size mustn't be allocated.
+  size = Size.of(header.load_le64(0)) else fail damaged(file)
+  if size > file.size() - at - header_size { fail damaged(file) }
+
+  contents = file.read_exact(at + header_size, size) else fail damaged(file)
+  if crc.crc32c(0, contents) != header.load_le32(8) { fail damaged(file) }
+
+  at += header_size + size
+  bytes.try_decode<T>(contents) else fail damaged(file)
+}
+
+pub fn read_at<T: Bytes<Anywhere> + Owned>(file: io.File, start: Size) -> T {
+  var at = start
+  read<T>(file, edit at)
+}
+
+pub fn damaged(file: io.File) -> Damaged { Damaged { file: "{file.name}" } }

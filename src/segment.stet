@@ -1,0 +1,117 @@
+// A segment is a file that holds a run of consecutive events, and never changes. Its blocks are:
+// - an index for each kind of event, which holds those events whole, in the order of their ids
+// - a timeline, with just the console, time and kind of every event
+// - a directory, which says where the others are
+import bytes { Bytes }
+import io
+import ./blocks
+import ./event { Name }
+
+// An event whose console has been replaced by its number.
+pub data Row { console: Size, time: Moment, kind: Name, fields: Text }
+
+// Roughly the bytes that it takes in a segment.
+pub fn Row.weight(self) -> Size { 24 + @fields.size }
+
+// What the manifest knows of a segment.
+pub data Summary { file: Size, first_id: Size, count: Size, weight: Size, directory_at: Size }
+
+pub fn Summary.end_id(self) -> Size { @first_id + @count }
+
+pub data Index {
+  ids: List<Size> = [],
+  consoles: List<Size> = [],
+  times: List<Moment> = [],
+  fields: List<Text> = [],
+}
+
+// `kinds` are positions in the directory's list.
+pub data Timeline { consoles: List<Size> = [], times: List<Moment> = [], kinds: List<Size> = [] }
+
+pub data Listing { kind: Name, count: Size, at: Size }
+data Directory { first_id: Size, indexes: List<Listing>, timeline_at: Size }
+
+Index is Bytes
+Timeline is Bytes
+Directory is Bytes
+
+// Returns the contents of a segment's file.
+pub fn encode(rows: [Row], file: Size, first_id: Size) -> (List<u8>, Summary) {
+  var timeline = Timeline {}, kinds = Map<Name, Size>(), indexes = List<Index>()
+  for position, row in rows {
+    kind = kinds.get_or_insert(row.kind, indexes.size)
+    if kind == indexes.size { indexes.push(Index {}) }
+
+    edit index = indexes[kind]
+    index.ids.push(first_id + position)
+    index.consoles.push(row.console)
+    index.times.push(row.time)
+    index.fields.push(row.fields)
+
+    timeline.consoles.push(row.console)
+    timeline.times.push(row.time)
+    timeline.kinds.push(kind)
+  }
+
+  var out = List<u8>(), listings = List<Listing>()
+  for kind, position in kinds {
+    listings.push(Listing { kind, count: indexes[position].ids.size, at: out.size })
+    blocks.append(edit out, indexes[position])
+  }
+
+  directory = Directory { first_id, indexes: listings, timeline_at: out.size }
+  blocks.append(edit out, timeline)
+
+  weight = rows.sum(row => row.weight())
+  summary = Summary { file, first_id, count: rows.size, weight, directory_at: out.size }
+  blocks.append(edit out, directory)
+  (out, summary)
+}
+
+pub type Segment { file: io.File, directory: Directory, pub readonly summary: Summary }
+
+pub fn Segment.open(path: Path, summary: Summary) -> Segment {
+  file = io.open(path)
+  directory = blocks.read_at<Directory>(file, summary.directory_at)
+
+  // Its checksums would pass if it were another segment under this one's name.
+  count = directory.indexes.sum(listing => listing.count)
+  if directory.first_id != summary.first_id or count != summary.count { fail blocks.damaged(file) }
+
+  Segment { file, directory, summary }
+}
+
+pub fn Segment.listings(self) -> [Listing] { @directory.indexes }
+
+pub fn Segment.index(self, listing: Listing) -> Index { blocks.read_at<Index>(@file, listing.at) }
+
+pub fn Segment.timeline(self) -> Timeline {
+  blocks.read_at<Timeline>(@file, @directory.timeline_at)
+}
+
+// Reads all of its events, in order.
+pub fn Segment.rows(self) -> List<Row> {
+  var indexes = List<Index>()
+  for listing in @listings() { indexes.push(@index(listing)) }
+
+  var used = List.filled(indexes.size, 0), rows = List<Row>()
+  for kind in @timeline().kinds {
+    rows.push(indexes[kind].row(used[kind], @listings()[kind].kind))
+    used[kind] += 1
+  }
+
+  rows
+}
+
+// Reads one event.
+pub fn Segment.row(self, id: Size) -> Row {
+  require @summary.first_id <= id < @summary.end_id()
+
+  listing = @listings()[@timeline().kinds[id - @summary.first_id]]
+  index = @index(listing)
+  index.row(index.ids.partition_point(other => other < id), listing.kind)
+}
+
+fn Index.row(self, at: Size, kind: Name) -> Row {
+  Row { console: @consoles[at], time: @times[at], kind, fields: @fields[at] }
+}

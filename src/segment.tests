@@ -1,0 +1,52 @@
+import system { FakeDisk }
+
+with Fs, Disk, FileInfo, FileControl = FakeDisk.new()
+
+type Kind = on | off | panic
+
+fn saved(rows: [Row]) -> Summary {
+  (contents, summary) = encode(rows, file: 1, first_id: 100)
+  Fs.files["segment"] = contents
+  summary
+}
+
+fn read_rows(summary: Summary) -> List<Row> { Segment.open("segment", summary).rows() }
+
+fn sample() -> List<Row> {
+  [
+    Row { console: 0, time: Moment.from_seconds(1), kind: "on", fields: "" },
+    Row { console: 1, time: Moment.from_seconds(2), kind: "panic", fields: `{"n":1}` },
+    Row { console: 0, time: Moment.from_seconds(3), kind: "on", fields: "" },
+  ]
+}
+
+test "rows read back, together and one at a time" (events: List<(u8, Moment, Kind, Text)>) {
+  rows =
+    events.map(((console, time, kind, fields)) => Row { console, time, kind: kind.name, fields })
+  segment = Segment.open("segment", saved(rows))
+  expect segment.rows() == rows
+  for position, row in rows { expect segment.row(100 + position) == row }
+}
+
+test "an index holds only its own kind" {
+  segment = Segment.open("segment", saved(sample()))
+  expect segment.listings().map(listing => segment.index(listing).ids) == [[100, 102], [101]]
+}
+
+test "damage to any byte is noticed, and so is a cut anywhere" {
+  summary = saved(sample())
+  whole = copy Fs.files["segment"]
+  for at in 0..whole.size {
+    Fs.files["segment"] = whole
+    Fs.files["segment"][at] ^= 0x10
+    expect read_rows(summary) fails blocks.Damaged { .. }
+
+    Fs.files["segment"] = whole[..at]
+    expect read_rows(summary) fails blocks.Damaged { .. }
+  }
+}
+
+test "another segment's file is noticed" {
+  summary = Summary { ..saved(sample()), first_id: 103 }
+  expect read_rows(summary) fails blocks.Damaged { .. }
+}
