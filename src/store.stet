@@ -1,0 +1,117 @@
+// A store is a folder with a manifest, and numbered files that the manifest names. A command first
+// writes and syncs what it's adding, where nothing refers to it yet, and then replaces the
+// manifest. So each command takes effect whole or not at all, and there's nothing to repair after a
+// crash.
+import bytes { Bytes }
+import file_trees
+import io
+import ./blocks
+import ./event { Name }
+import ./segment { Row, Segment, Summary }
+
+// The command can't be done, and has changed nothing.
+pub data Refused { reason: Text }
+
+pub data ConsoleState {
+  name: Name,
+  clock: Moment,  // It has no more events to come before this time.
+}
+
+pub data Manifest {
+  segment_size: Size,
+  next_file: Size = 1,
+  consoles: List<ConsoleState> = [],  // A console's number is its position here.
+  segments: List<Summary> = [],       // in the order of their ids, with no gaps
+}
+
+Manifest is Bytes { is_saved = true }
+
+pub fn Manifest.event_count(self) -> Size { @segments.last()?.end_id() else 0 }
+
+fn Manifest.has_file(self, number: Size) -> Bool {
+  @segments.any(summary => summary.file == number)
+}
+
+// An open store, which holds its lock.
+pub type Store { folder: Path, lock: io.Lock, pub manifest: Manifest }
+
+// Leaves a store that's already there as it is, so that it's safe to run again.
+pub fn create(folder: Path, segment_size: Size) {
+  io.make_folders(folder)
+  _lock = io.lock("{folder}/")
+  if io.exists("{folder}/manifest") { return save_manifest(folder, read_manifest(folder)) }
+
+  // A store removes numbered files that it doesn't know, so it mustn't adopt anyone else's.
+  if not io.list_names(folder).all(name => file_trees.is_unfinished(name)) {
+    fail Refused { reason: "the folder isn't empty, and has no store's manifest" }
+  }
+
+  save_manifest(folder, Manifest { segment_size })
+}
+
+pub fn open_to_read(folder: Path) -> Store { open(folder, shared: true) }
+
+fn open(folder: Path, shared: Bool) -> Store {
+  if not io.exists("{folder}/manifest") {
+    fail Refused { reason: "there's no store in that folder; `init` makes one" }
+  }
+
+  lock = io.lock("{folder}/", shared: shared)
+  Store { folder, lock, manifest: read_manifest(folder) }
+}
+
+// Lets `work` change the store, and commits that unless it fails.
+pub fn change<R: Owned, E>(folder: Path, work: fn(edit Store) -> R fails E) -> R {
+  var store = open(folder, shared: false)
+  store.remove_files(number => number >= store.manifest.next_file)
+  answer = work(edit store)
+
+  // The manifest is saved even if it's the same, since the last command may have been killed before
+  // it was durable. Until it is, a power cut can bring back an older one, which needs its files.
+  save_manifest(folder, store.manifest)
+  store.remove_files(number => not store.manifest.has_file(number))
+  answer
+}
+
+fn read_manifest(folder: Path) -> Manifest {
+  blocks.read_at<Manifest>(io.open("{folder}/manifest"), 0)
+}
+
+fn save_manifest(folder: Path, manifest: Manifest) {
+  var contents = List<u8>()
+  blocks.append(edit contents, manifest)
+  io.save("{folder}/manifest", contents)
+}
+
+fn Store.remove_files(self, is_garbage: fn(Size) -> Bool) {
+  for name in io.list_names(@folder) {
+    if file_number(name) is some(number) and is_garbage(number) {
+      io.remove("{@folder}/{name}", durable: false)
+    }
+  }
+}
+
+fn file_name(number: Size) -> Text { "{number.zero_pad(8)}.blocks" }
+
+fn file_number(name: Str) -> Size? {
+  number = try Size.of(try name.trim_suffix(".blocks").to_int())
+  if name == file_name(number) { number } else { none }
+}
+
+pub fn Store.path(self, file: Size) -> Path { "{@folder}/{file_name(file)}" }
+
+// Writes these events after all the others.
+pub fn Store.add_segment(edit self, rows: [Row]) {
+  number = @manifest.next_file
+  (contents, summary) = segment.encode(rows, number, first_id: @manifest.event_count())
+  file = io.open_to_write(@path(number))
+  file.write_at(0, contents)
+  file.sync()
+
+  @manifest.next_file += 1
+  @manifest.segments.push(summary)
+}
+
+pub fn Store.segment(self, summary: Summary) -> Segment {
+  Segment.open(@path(summary.file), summary)
+}
