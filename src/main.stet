@@ -3,6 +3,7 @@ import cli
 import io
 import system
 import ./blocks
+import ./ingest
 import ./report
 import ./store
 
@@ -10,21 +11,48 @@ import ./store
 data Options { folder: cli.File, command: Command }
 
 type Command =
-  | init(Init)  // make an empty store
-  | status      // list what the store holds
+  | init(Init)            // make an empty store
+  | add(file: cli.File?)  // store events from JSON Lines, or from standard input
+  | events(Consoles)      // print the stored events as JSON Lines
+  | status                // list what the store holds
 
 data Init {
   segment_size: Size = 16_777_216,  // start a new file after about this many bytes of events
 }
 
+data Consoles {
+  console: List<Text>,  // only this console; may be repeated
+}
+
 Options is cli.Cli { folder as "STORE", command as "COMMAND" }
 Init is cli.Cli { segment_size as "--segment-size BYTES" }
+Consoles is cli.Cli { console as "--console NAME" }
 
 fn execute(folder: Path, command: Command) {
   match command {
     :init(options) => store.create(folder, options.segment_size)
+    :add(file) => add_events(folder, file?.path())
+    :events(options) => print_events(folder, options.console)
     :status => io.write_stdout(report.status(store.open_to_read(folder).manifest))
   }
+}
+
+fn add_events(folder: Path, file: Path?) {
+  count =
+    store.change(folder, (edit db) => ingest.add(edit db, io.reader_or_stdin(file), Clock.now()))
+  io.write_stdout("added {count.with_noun("event", "events")}\n")
+}
+
+fn print_events(folder: Path, console_names: [Text]) {
+  db = store.open_to_read(folder)
+  consoles = db.manifest.select_consoles(console_names)
+  io.with_stdout(
+    print => for summary in db.manifest.segments {
+      for row in db.segment(summary).rows() {
+        if consoles.has(row.console) { print(db.manifest.event(row).json() + "\n") }
+      }
+    }
+  )
 }
 
 fn report_error(exit_code: u8, message: Str) -> u8 {

@@ -1,20 +1,17 @@
 // These tests run the real main on a simulated machine.
-import server/scenarios { CommandResult, check_all_or_nothing, read_file, run_command, write_file }
+import server/scenarios {
+  CommandResult, check_all_or_nothing, read_file, read_file_bytes, run_command, write_file,
+}
+import ./helpers { at, howfar, line, lines, refusal }
 
 fn with_machine(scene: fn()) { scenarios.run(main, autostart: false, scene) }
 
-// Runs a command on the store "db", which has to succeed, and returns what it prints.
-fn howfar(arguments: Str, input: Str = "") -> Text {
-  answer = run_command("db {arguments}", input: input)
-  expect (answer.exit_code, answer.stderr) == (0, "")
-  answer.stdout
-}
-
-// Runs a command that has to be refused, and returns the reason.
-fn refusal(arguments: Str, input: Str = "") -> Text {
-  answer = run_command("db {arguments}", input: input)
-  expect (answer.exit_code, answer.stdout) == (1, "")
-  answer.stderr.trim_prefix("howfar: ").trim_end()
+// Its segments hold four events each.
+fn with_store(scene: fn()) {
+  with_machine(() => {
+    _ = howfar("init --segment-size 96")
+    scene()
+  })
 }
 
 test "init makes an empty store, and is safe to run again" with scenarios {
@@ -44,5 +41,48 @@ test "a damaged manifest is reported, and isn't replaced" with scenarios {
     damaged = CommandResult { exit_code: 3, stderr: "howfar: db/manifest is damaged\n" }
     expect run_command("db status") == damaged
     expect run_command("db init") == damaged
+  })
+}
+
+test "events read back in the order they were added, and consoles may lag" with scenarios {
+  with_store(() => {
+    first = lines("b", "on@50 x@50 x@51 x@52 off@53")
+    second = line("a", 1, "panic", `{"code":7}`)
+    write_file("in", first)
+    expect howfar("add in") == "added 5 events\n"
+    expect howfar("add", "\n{second}  \n") == "added 1 event\n"
+    expect howfar("add", "") == "added 0 events\n"
+    expect howfar("events") == first + second
+    expect howfar("events --console a") == second
+    expect refusal("events --console c") == "there's no console named c"
+    expect run_command("db add missing").exit_code == 2
+  })
+}
+
+test "a batch with a bad line adds nothing, even after whole segments of it" with scenarios {
+  with_store(() => {
+    _ = howfar("add", lines("a", "on@5"))
+    good = lines("a", "x@6 x@7 x@8 x@9 x@10")
+    expect refusal("add", good + "oops\n").starts_with("line 6: ")
+    expect refusal("add", good + lines("a", "x@9"))
+      == "line 6: {at(9)} is too late, since a is complete up to {at(10)}"
+    expect refusal("add", lines("a", "x@4")).contains("too late")
+    expect refusal("add", good + lines("b", "x@200000000000")).contains("in the future")
+    expect howfar("events") == lines("a", "on@5")
+    expect howfar("add", good) == "added 5 events\n"
+  })
+}
+
+test "small batches are merged, and the files that they leave are removed" with scenarios {
+  with_machine(() => {
+    _ = howfar("init")
+    batches = List.filled_by(13, second => line("a", second, "x"))
+    for batch in batches { _ = howfar("add", batch) }
+    expect howfar("events") == batches.join("")
+    expect howfar("status").starts_with("13 events in 3 segments\n")
+    expect List
+        .filled_by(14, n => n)
+        .count(n => read_file_bytes("db/{n.zero_pad(8)}.blocks") is not none)
+      == 3
   })
 }

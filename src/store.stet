@@ -6,7 +6,7 @@ import bytes { Bytes }
 import file_trees
 import io
 import ./blocks
-import ./event { Name }
+import ./event { Event, Name }
 import ./segment { Row, Segment, Summary }
 
 // The command can't be done, and has changed nothing.
@@ -27,6 +27,26 @@ pub data Manifest {
 Manifest is Bytes { is_saved = true }
 
 pub fn Manifest.event_count(self) -> Size { @segments.last()?.end_id() else 0 }
+
+pub fn Manifest.event(self, row: Row) -> Event {
+  Event { time: row.time, console: @consoles[row.console].name, kind: row.kind, fields: row.fields }
+}
+
+// The numbers of the consoles with these names, or of them all if there are no names.
+pub fn Manifest.select_consoles(self, names: [Text]) -> Set<Size> {
+  var numbers = Set<Size>()
+  for number, console in @consoles {
+    if names.is_empty() or names.has(console.name) { numbers.add(number) }
+  }
+
+  for name in names {
+    if not @consoles.any(console => console.name == name) {
+      fail Refused { reason: "there's no console named {name}" }
+    }
+  }
+
+  numbers
+}
 
 fn Manifest.has_file(self, number: Size) -> Bool {
   @segments.any(summary => summary.file == number)

@@ -1,0 +1,87 @@
+// Adds events to a store. Each console's clock only moves forward, which is what lets a query call
+// a session finished.
+import io
+import time
+import ./event { Event, Name }
+import ./segment { Row }
+import ./store { ConsoleState, Refused, Store }
+
+// A clock can't be moved back, so one wild timestamp would shut its console out for good. This
+// leaves room for a bench that has the wrong time zone.
+const max_lead = 24h
+
+// Adds every event of the input, or fails. Returns how many there were.
+pub fn add(edit store: Store, take input: io.Reader, now: Moment) -> Size {
+  count_before = store.manifest.event_count()
+  var batch = Batch.new(store), line_number = 0
+  input.each_line(line => {
+    line_number += 1
+    if line.trim().is_empty() { return }
+
+    event = Event.parse(line) catch e { fail refusal(line_number, e.public_message()) }
+    if event.time > now + max_lead {
+      fail refusal(line_number, "{time.format(event.time)} is more than a day in the future")
+    }
+
+    if batch.push(edit store, event) is some(reason) { fail refusal(line_number, reason) }
+  })
+
+  batch.flush(edit store)
+  store.manifest.event_count() - count_before
+}
+
+fn refusal(line_number: Int, reason: Str) -> Refused {
+  Refused { reason: "line {line_number}: {reason}" }
+}
+
+// Holds at most a segment's worth of events in memory.
+type Batch { console_numbers: Map<Name, Size>, rows: List<Row> = [], weight: Size = 0 }
+
+fn Batch.new(store: Store) -> Batch {
+  var console_numbers = Map<Name, Size>()
+  for number, console in store.manifest.consoles { console_numbers[console.name] = number }
+  Batch { console_numbers }
+}
+
+// Returns the reason if the event is too late to be added.
+fn Batch.push(edit self, edit store: Store, take event: Event) -> Text? {
+  edit consoles = store.manifest.consoles
+  number = @console_numbers.get_or_insert(event.console, consoles.size)
+  if number == consoles.size {
+    consoles.push(ConsoleState { name: event.console, clock: event.time })
+  }
+
+  edit console = consoles[number]
+  if event.time < console.clock {
+    return "{time.format(event.time)} is too late, since {console.name} is complete up to "
+      + time.format(console.clock)
+  }
+
+  console.clock = event.time
+
+  row = Row { console: number, time: event.time, kind: event.kind, fields: event.fields }
+  @weight += row.weight()
+  @rows.push(row)
+  if @weight >= store.manifest.segment_size { @flush(edit store) }
+  none
+}
+
+// Writes a segment, which takes in the last ones if they're not much larger. So many small batches
+// make few files, and each event is rewritten a logarithmic number of times.
+fn Batch.flush(edit self, edit store: Store) {
+  if @rows.is_empty() { return }
+
+  while store.manifest.segments.last() is some(last)
+      and last.weight < 2 * @weight
+      and last.weight + @weight <= store.manifest.segment_size {
+    var rows = store.segment(last).rows()
+    rows.append(replace(edit @rows, []))
+    @rows = rows
+    @weight += last.weight
+    _ = store.manifest.segments.pop()
+  }
+
+  store.add_segment(@rows)
+  @rows.clear()
+  @weight = 0
+}
