@@ -1,6 +1,7 @@
 // Adds events to a store. Each console's clock only moves forward, which is what lets a query call
 // a session finished.
 import io
+import sha256
 import time
 import ./event { Event, Name }
 import ./segment { Row }
@@ -10,24 +11,44 @@ import ./store { ConsoleState, Refused, Store }
 // leaves room for a bench that has the wrong time zone.
 const max_lead = 24h
 
-// Adds every event of the input, or fails. Returns how many there were.
-pub fn add(edit store: Store, take input: io.Reader, now: Moment) -> Size {
-  count_before = store.manifest.event_count()
-  var batch = Batch.new(store), line_number = 0
+// A batch is repeated if it has the same lines as one that's stored, as when a command is run again
+// after a crash.
+pub type Added = events(Size) | repeated
+
+// Adds every event of the input, or none of them.
+pub fn add(edit store: Store, take input: io.Reader, now: Moment) -> Added {
+  before = copy store.manifest
+  var batch = Batch.new(store), hash = sha256.Sha256.new(), line_number = 0
+  var too_late: Refused? = none
   input.each_line(line => {
     line_number += 1
     if line.trim().is_empty() { return }
+
+    hash.add(line)
+    hash.add("\n")
+
+    // A repeated batch looks late, and only its whole digest can tell the two apart.
+    if too_late is not none { return }
 
     event = Event.parse(line) catch e { fail refusal(line_number, e.public_message()) }
     if event.time > now + max_lead {
       fail refusal(line_number, "{time.format(event.time)} is more than a day in the future")
     }
 
-    if batch.push(edit store, event) is some(reason) { fail refusal(line_number, reason) }
+    too_late = batch.push(edit store, event).map(reason => refusal(line_number, reason))
   })
 
+  digest = hash.digest()
+  if before.consoles.any(console => console.receipts.has(digest)) {
+    store.manifest = before
+    return :repeated
+  }
+
+  if too_late is some(refused) { fail refused }
+
   batch.flush(edit store)
-  store.manifest.event_count() - count_before
+  for number in batch.consoles { store.manifest.consoles[number].receipts.push(digest) }
+  :events(store.manifest.event_count() - before.event_count())
 }
 
 fn refusal(line_number: Int, reason: Str) -> Refused {
@@ -35,7 +56,12 @@ fn refusal(line_number: Int, reason: Str) -> Refused {
 }
 
 // Holds at most a segment's worth of events in memory.
-type Batch { console_numbers: Map<Name, Size>, rows: List<Row> = [], weight: Size = 0 }
+type Batch {
+  console_numbers: Map<Name, Size>,
+  consoles: Set<Size> = Set(),  // those that it has events for
+  rows: List<Row> = [],
+  weight: Size = 0,
+}
 
 fn Batch.new(store: Store) -> Batch {
   var console_numbers = Map<Name, Size>()
@@ -57,7 +83,8 @@ fn Batch.push(edit self, edit store: Store, take event: Event) -> Text? {
       + time.format(console.clock)
   }
 
-  console.clock = event.time
+  console.advance(event.time)
+  @consoles.add(number)
 
   row = Row { console: number, time: event.time, kind: event.kind, fields: event.fields }
   @weight += row.weight()

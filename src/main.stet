@@ -38,9 +38,12 @@ fn execute(folder: Path, command: Command) {
 }
 
 fn add_events(folder: Path, file: Path?) {
-  count =
+  added =
     store.change(folder, (edit db) => ingest.add(edit db, io.reader_or_stdin(file), Clock.now()))
-  io.write_stdout("added {count.with_noun("event", "events")}\n")
+  io.write_stdout(match added {
+    :events(count) => "added {count.with_noun("event", "events")}\n"
+    :repeated => "these events are already stored\n"
+  })
 }
 
 fn print_events(folder: Path, console_names: [Text]) {

@@ -86,3 +86,28 @@ test "small batches are merged, and the files that they leave are removed" with 
       == 3
   })
 }
+
+test "a batch is never stored twice" with scenarios {
+  with_store(() => {
+    spread = lines("a", "on@0 x@1")
+    instant = lines("a", "y@1 y@1 y@1 y@1 y@1")  // The clock alone would let this in again.
+    for batch in [spread, instant] { expect howfar("add", batch).starts_with("added") }
+    for batch in [spread, instant, instant.replace("\n", "\r\n\n")] {
+      expect howfar("add", batch) == "these events are already stored\n"
+    }
+
+    _ = howfar("add", lines("a", "z@2"))
+    for batch in [spread, instant] { expect refusal("add", batch).contains("too late") }
+    expect howfar("events") == spread + instant + lines("a", "z@2")
+  })
+}
+
+// The first batch merges with the stored segment, and the second fills more than one of its own.
+test "add is all or nothing" with scenarios {
+  set_time_limit(120s)
+  with_store(() => {
+    _ = howfar("add", lines("a", "on@0"))
+    write_file("in", lines("a", each("x@0", "x@1 x@2 x@3 x@4 x@5")))
+    check_all_or_nothing("db add in", reads: ["db events", "db status"])
+  })
+}

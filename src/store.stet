@@ -15,6 +15,19 @@ pub data Refused { reason: Text }
 pub data ConsoleState {
   name: Name,
   clock: Moment,  // It has no more events to come before this time.
+  // The digests of the batches that gave it an event at `clock`. The clock refuses a second copy of
+  // any older batch.
+  receipts: List<[u8; 32]> = [],
+}
+
+pub fn ConsoleState.advance(edit self, to: Moment) {
+  // A clock never goes back.
+  claim @clock == max(old @clock, to)
+
+  if to > @clock {
+    @clock = to
+    @receipts.clear()
+  }
 }
 
 pub data Manifest {
