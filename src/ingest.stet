@@ -51,6 +51,18 @@ pub fn add(edit store: Store, take input: io.Reader, now: Moment) -> Added {
   :events(store.manifest.event_count() - before.event_count())
 }
 
+// Records that these consoles have no more events to come before `until`. That's the only way to
+// learn that a board has hung, since it sends nothing.
+pub fn seal(edit store: Store, console_names: [Text], until: Moment, now: Moment) {
+  if until > now {
+    fail Refused { reason: "{time.format(until)} is in the future" }
+  }
+
+  for number in store.manifest.select_consoles(console_names) {
+    store.manifest.consoles[number].advance(until)
+  }
+}
+
 fn refusal(line_number: Int, reason: Str) -> Refused {
   Refused { reason: "line {line_number}: {reason}" }
 }

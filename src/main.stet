@@ -11,10 +11,11 @@ import ./store
 data Options { folder: cli.File, command: Command }
 
 type Command =
-  | init(Init)            // make an empty store
-  | add(file: cli.File?)  // store events from JSON Lines, or from standard input
-  | events(Consoles)      // print the stored events as JSON Lines
-  | status                // list what the store holds
+  | init(Init)                    // make an empty store
+  | add(file: cli.File?)          // store events from JSON Lines, or from standard input
+  | seal(time: Moment, Consoles)  // promise that no more events will come before this time
+  | events(Consoles)              // print the stored events as JSON Lines
+  | status                        // list what the store holds
 
 data Init {
   segment_size: Size = 16_777_216,  // start a new file after about this many bytes of events
@@ -32,6 +33,8 @@ fn execute(folder: Path, command: Command) {
   match command {
     :init(options) => store.create(folder, options.segment_size)
     :add(file) => add_events(folder, file?.path())
+    :seal(until, options) =>
+      store.change(folder, (edit db) => ingest.seal(edit db, options.console, until, Clock.now()))
     :events(options) => print_events(folder, options.console)
     :status => io.write_stdout(report.status(store.open_to_read(folder).manifest))
   }

@@ -111,3 +111,16 @@ test "add is all or nothing" with scenarios {
     check_all_or_nothing("db add in", reads: ["db events", "db status"])
   })
 }
+
+test "a seal moves clocks forward, and shuts out earlier events" with scenarios {
+  with_store(() => {
+    _ = howfar("add", lines("a", "on@0") + lines("b", "on@0") + lines("c", "on@50"))
+    expect howfar("seal {at(10)}") == ""
+    expect howfar("seal {at(20)} --console b") == ""
+    expect howfar("status").ends_with("a        {at(10)}\nb        {at(20)}\nc        {at(50)}\n")
+    expect refusal("add", lines("a", "x@9")).contains("too late")
+    expect howfar("add", lines("a", "x@10") + lines("new", "on@0")) == "added 2 events\n"
+    expect refusal("seal 9000-01-01T00:00:00Z") == "9000-01-01T00:00:00.000Z is in the future"
+    expect refusal("seal {at(30)} --console d") == "there's no console named d"
+  })
+}
