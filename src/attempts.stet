@@ -2,6 +2,8 @@
 // attempts_proof.stet says what a valid attempt is, and proves that the furthest one is found.
 part attempts_proof
 
+import bytes { Bytes }
+
 // An event's place in the store. Ids rise in the order that events were added, which on one
 // console is also the order of their times.
 pub data Mark { id: Size, time: Moment }
@@ -29,6 +31,8 @@ pub type Tracker {
   pub readonly obstacle: Obstacle? = none,
 }
   claim every step, chain in @live { chain.size == step + 1 }
+
+pub Tracker is Bytes
 
 pub fn Tracker.new() -> Tracker { Tracker {} }
 

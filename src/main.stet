@@ -1,9 +1,13 @@
 // The command line: howfar STORE COMMAND …
 import cli
 import io
+import json
 import system
 import ./blocks
+import ./event { Name }
+import ./executor
 import ./ingest
+import ./query { Query }
 import ./report
 import ./store
 
@@ -11,11 +15,14 @@ import ./store
 data Options { folder: cli.File, command: Command }
 
 type Command =
-  | init(Init)                    // make an empty store
-  | add(file: cli.File?)          // store events from JSON Lines, or from standard input
+  | init(Init)  // make an empty store
+  | add(file: cli.File?)  // store events from JSON Lines, or from standard input
   | seal(time: Moment, Consoles)  // promise that no more events will come before this time
-  | events(Consoles)              // print the stored events as JSON Lines
-  | status                        // list what the store holds
+  | define(name: Name, file: cli.File?)  // save a query from JSON, or from standard input
+  | run(name: Name)  // bring a query up to date, and report how far sessions got
+  | drop(name: Name)  // remove a query and its sessions
+  | events(Consoles)  // print the stored events as JSON Lines
+  | status  // list what the store holds
 
 data Init {
   segment_size: Size = 16_777_216,  // start a new file after about this many bytes of events
@@ -35,6 +42,9 @@ fn execute(folder: Path, command: Command) {
     :add(file) => add_events(folder, file?.path())
     :seal(until, options) =>
       store.change(folder, (edit db) => ingest.seal(edit db, options.console, until, Clock.now()))
+    :define(name, file) => define_query(folder, name, file?.path())
+    :run(name) => run_query(folder, name)
+    :drop(name) => store.change(folder, (edit db) => executor.drop(edit db, name))
     :events(options) => print_events(folder, options.console)
     :status => io.write_stdout(report.status(store.open_to_read(folder).manifest))
   }
@@ -47,6 +57,23 @@ fn add_events(folder: Path, file: Path?) {
     :events(count) => "added {count.with_noun("event", "events")}\n"
     :repeated => "these events are already stored\n"
   })
+}
+
+fn define_query(folder: Path, name: Name, file: Path?) {
+  query = Query.parse(io.reader_or_stdin(file).read_all()) catch json.Error(e) {
+    fail store.Refused { reason: "bad query: {e.public_message()}" }
+  }
+
+  store.change(folder, (edit db) => executor.define(edit db, name, query))
+}
+
+// The report is printed only once its sessions are durable.
+fn run_query(folder: Path, name: Name) {
+  io.write_stdout(store.change(folder, (edit db) => {
+    executor.catch_up(edit db, name)
+    saved = db.manifest.query(name)
+    report.counts(saved.query, executor.tally(db, saved, max_examples: 0))
+  }))
 }
 
 fn print_events(folder: Path, console_names: [Text]) {

@@ -124,3 +124,57 @@ test "a seal moves clocks forward, and shuts out earlier events" with scenarios 
     expect refusal("seal {at(30)} --console d") == "there's no console named d"
   })
 }
+
+const boot_query = `
+  {"session": {"start": ["on"], "end": ["off"], "idle": "100s"},
+   "steps": ["rom", "kernel", "login"], "within": "30s", "disqualify": ["panic"]}
+  `
+
+// The store has run the query "boot", and has had more events since.
+fn with_boots(scene: fn()) {
+  with_store(() => {
+    _ = howfar("define boot", boot_query)
+    _ = howfar("add", lines("a", "on@0 rom@1 kernel@2 login@3 on@10 rom@11"))
+    _ = howfar("run boot")
+    _ = howfar("add", lines("a", "kernel@12 panic@13 off@14") + lines("b", "on@0 rom@1"))
+    scene()
+  })
+}
+
+test "a run counts sessions, and picks up those that were open" with scenarios {
+  with_boots(() => {
+    expected = `
+      2 finished sessions, 1 pending
+
+      step               reached   share  stopped  pending
+      0 (session began)        2  100.0%        0        0
+      1 rom                    2  100.0%        0        1
+      2 kernel                 2  100.0%        1        0
+      3 login                  1   50.0%        -        0
+      `
+    expect howfar("status").ends_with("boot                     5\n")
+    for _ in 0..2 { expect howfar("run boot") == expected + "\n" }
+
+    _ = howfar("seal {at(101)}")
+    expect howfar("run boot").starts_with("2 finished sessions, 1 pending\n")
+    _ = howfar("seal {at(102)}")
+    expect howfar("run boot").starts_with("3 finished sessions, 0 pending\n")
+  })
+}
+
+test "a query can be dropped, but not changed" with scenarios {
+  with_boots(() => {
+    stricter = boot_query.replace("30s", "1s")
+    expect howfar("define boot", boot_query) == ""
+    expect refusal("define boot", stricter).contains("drop it first")
+    expect refusal("define other", `{}`).starts_with("bad query: ")
+
+    expect howfar("drop boot") == ""
+    for command in ["run", "drop"] {
+      expect refusal("{command} boot") == "there's no query named boot"
+    }
+
+    _ = howfar("define boot", stricter)
+    expect howfar("run boot").contains("3 login                  0 ")
+  })
+}

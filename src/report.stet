@@ -2,7 +2,42 @@
 import printf
 import time
 import unicode
+import ./funnel { Tally }
+import ./query { Query }
 import ./store { Manifest }
+
+// A row for each step: how many finished sessions reached it, how many of those got no further, and
+// how many pending ones have got exactly that far.
+pub fn counts(query: Query, tally: Tally) -> Text {
+  total = tally.finished.reached[0]
+  var rows: List<List<Text>> = [["step", "reached", "share", "stopped", "pending"]]
+  for steps, reached in tally.finished.reached {
+    rows.push([
+      step_title(query, steps),
+      reached.with_commas(),
+      share(reached, total),
+      if steps == query.steps.size { "-" } else { tally.finished.stopped_at(steps).with_commas() },
+      tally.pending.stopped_at(steps).with_commas(),
+    ])
+  }
+
+  finished = total.with_noun("finished session", "finished sessions")
+  heading = "{finished}, {tally.pending.reached[0].with_commas()} pending"
+  "{heading}\n\n{unicode.format_table(rows, [:left, :right, :right, :right, :right])}"
+}
+
+// Steps are shown counted from 1, so 0 is a session that has reached none.
+fn step_title(query: Query, number: Size) -> Text {
+  if number == 0 { "0 (session began)" } else { "{number} {safe(query.steps[number - 1].label())}" }
+}
+
+// It rounds down, so that 100% means all.
+fn share(part: Int, total: Int) -> Text {
+  if total == 0 { return "-" }
+
+  tenths = part * 1000 / total
+  "{tenths / 10}.{tenths % 10}%"
+}
 
 pub fn status(manifest: Manifest) -> Text {
   events = manifest.event_count().with_noun("event", "events")
@@ -14,6 +49,15 @@ pub fn status(manifest: Manifest) -> Text {
     }
 
     out.add("\n{unicode.format_table(rows, [:left, :left])}")
+  }
+
+  if not manifest.queries.is_empty() {
+    var rows: List<List<Text>> = [["query", "events not yet seen"]]
+    for name, saved in manifest.queries {
+      rows.push([safe(name), (manifest.event_count() - saved.next_id).with_commas()])
+    }
+
+    out.add("\n{unicode.format_table(rows, [:left, :right])}")
   }
 
   out

@@ -1,4 +1,5 @@
 // Divides each console's events into sessions, and follows the attempts in those that are open.
+import bytes { Bytes }
 import ./attempts { Mark, Obstacle, Sighting, Tracker }
 import ./query { Query }
 
@@ -17,6 +18,8 @@ pub data Session {
   obstacle: Obstacle?,
   ending: Ending?,  // none while it's pending
 }
+
+pub Session is Bytes
 
 pub data OpenSession { first: Mark, last: Mark, tracker: Tracker }
 

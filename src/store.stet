@@ -7,7 +7,9 @@ import file_trees
 import io
 import ./blocks
 import ./event { Event, Name }
+import ./query { Query }
 import ./segment { Row, Segment, Summary }
+import ./sessions { Splitter }
 
 // The command can't be done, and has changed nothing.
 pub data Refused { reason: Text }
@@ -30,16 +32,34 @@ pub fn ConsoleState.advance(edit self, to: Moment) {
   }
 }
 
+pub data SavedQuery {
+  query: Query,
+  log_file: Size,      // holds the finished sessions
+  log_size: Size = 0,  // Any bytes past this weren't committed.
+  next_id: Size = 0,   // the first event that it hasn't seen
+  splitter: Splitter = Splitter {},
+}
+
 pub data Manifest {
   segment_size: Size,
   next_file: Size = 1,
   consoles: List<ConsoleState> = [],  // A console's number is its position here.
   segments: List<Summary> = [],       // in the order of their ids, with no gaps
+  queries: Map<Name, SavedQuery> = Map(),
 }
 
 Manifest is Bytes { is_saved = true }
 
 pub fn Manifest.event_count(self) -> Size { @segments.last()?.end_id() else 0 }
+
+// The segments that have this event or later ones.
+pub fn Manifest.segments_from(self, id: Size) -> [Summary] {
+  @segments[@segments.partition_point(summary => summary.end_id() <= id)..]
+}
+
+pub fn Manifest.query(self, name: Name) -> SavedQuery {
+  @queries.get(name) else fail Refused { reason: "there's no query named {name}" }
+}
 
 pub fn Manifest.event(self, row: Row) -> Event {
   Event { time: row.time, console: @consoles[row.console].name, kind: row.kind, fields: row.fields }
@@ -63,6 +83,7 @@ pub fn Manifest.select_consoles(self, names: [Text]) -> Set<Size> {
 
 fn Manifest.has_file(self, number: Size) -> Bool {
   @segments.any(summary => summary.file == number)
+    or @queries.any((_, saved) => saved.log_file == number)
 }
 
 // An open store, which holds its lock.
@@ -135,14 +156,20 @@ pub fn Store.path(self, file: Size) -> Path { "{@folder}/{file_name(file)}" }
 
 // Writes these events after all the others.
 pub fn Store.add_segment(edit self, rows: [Row]) {
+  (contents, summary) = segment.encode(rows, @manifest.next_file, first_id: @manifest.event_count())
+  _ = @add_file(contents)
+  @manifest.segments.push(summary)
+}
+
+// Writes the next numbered file durably, and returns its number.
+pub fn Store.add_file(edit self, contents: [u8]) -> Size {
   number = @manifest.next_file
-  (contents, summary) = segment.encode(rows, number, first_id: @manifest.event_count())
   file = io.open_to_write(@path(number))
   file.write_at(0, contents)
   file.sync()
 
   @manifest.next_file += 1
-  @manifest.segments.push(summary)
+  number
 }
 
 pub fn Store.segment(self, summary: Summary) -> Segment {
