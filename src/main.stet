@@ -6,6 +6,7 @@ import system
 import ./blocks
 import ./event { Name }
 import ./executor
+import ./export
 import ./ingest
 import ./query { Query }
 import ./report
@@ -20,6 +21,7 @@ type Command =
   | seal(time: Moment, Consoles)  // promise that no more events will come before this time
   | define(name: Name, file: cli.File?)  // save a query from JSON, or from standard input
   | run(name: Name)  // bring a query up to date, and report how far sessions got
+  | sessions(name: Name)  // print the sessions of its last run as JSON Lines
   | drop(name: Name)  // remove a query and its sessions
   | events(Consoles)  // print the stored events as JSON Lines
   | status  // list what the store holds
@@ -44,6 +46,7 @@ fn execute(folder: Path, command: Command) {
       store.change(folder, (edit db) => ingest.seal(edit db, options.console, until, Clock.now()))
     :define(name, file) => define_query(folder, name, file?.path())
     :run(name) => run_query(folder, name)
+    :sessions(name) => print_sessions(folder, name)
     :drop(name) => store.change(folder, (edit db) => executor.drop(edit db, name))
     :events(options) => print_events(folder, options.console)
     :status => io.write_stdout(report.status(store.open_to_read(folder).manifest))
@@ -73,6 +76,14 @@ fn run_query(folder: Path, name: Name) {
     executor.catch_up(edit db, name)
     saved = db.manifest.query(name)
     report.counts(saved.query, executor.tally(db, saved, max_examples: 0))
+  }))
+}
+
+fn print_sessions(folder: Path, name: Name) {
+  db = store.open_to_read(folder)
+  saved = db.manifest.query(name)
+  io.with_stdout(print => executor.each_session(db, saved, session => {
+    print(export.line(saved.query, db.manifest.consoles[session.console].name, session))
   }))
 }
 

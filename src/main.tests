@@ -1,8 +1,10 @@
 // These tests run the real main on a simulated machine.
+import random
 import server/scenarios {
   CommandResult, check_all_or_nothing, read_file, read_file_bytes, run_command, write_file,
 }
 import ./helpers { at, howfar, line, lines, refusal }
+import ./model
 
 fn with_machine(scene: fn()) { scenarios.run(main, autostart: false, scene) }
 
@@ -177,4 +179,75 @@ test "a query can be dropped, but not changed" with scenarios {
     _ = howfar("define boot", stricter)
     expect howfar("run boot").contains("3 login                  0 ")
   })
+}
+
+test "sessions are printed as JSON Lines" with scenarios {
+  with_boots(() => {
+    _ = howfar("run boot")
+    expected = """
+      \{"console":"a","began":"{at(0)}","steps":["{at(1)}","{at(2)}","{at(3)}"],"outcome":"complete"}
+      \{"console":"a","began":"{at(10)}","steps":["{at(11)}","{at(12)}"],"outcome":"disqualified","disqualified_by":"panic","stopped":"{at(13)}"}
+      \{"console":"b","began":"{at(0)}","steps":["{at(1)}"],"outcome":"pending"}
+      """
+    expect howfar("sessions boot") == expected + "\n"
+  })
+}
+
+// Batches, seals and runs come in a random order. A finished session's line is never printed in any
+// other way, and each run agrees with a model that starts from nothing.
+test "every run matches the model, however the events arrive" (seed: u64) with scenarios {
+  set_time_limit(120s)
+  var rng = random.new(seed)
+  question = model.random_question(edit rng)
+  var events = List<model.Sample>(), clocks = Map<Text, Int>(), finished = List<Text>()
+  with_machine(() => {
+    _ = howfar("init --segment-size {1 + rng.below(1500)}")
+    _ = howfar("define q", question.json())
+    for round in 0..5 {
+      var batch = ""
+      for _ in 0..rng.below(30) {
+        console: Text = ["x", "y"][rng.below(2)]
+        clocks.get_or_insert(console, 0) += [0, 0, 1, 1, 1, 2, 3, 5][rng.below(8)]
+        kind = model.kinds[rng.below(model.kinds.size)]
+        event = model.Sample { console, second: clocks[console], kind, n: rng.below(2) }
+        batch.add(event.line(events.size))
+        events.push(event)
+      }
+
+      _ = howfar("add", batch)
+      if rng.below(3) == 0 {
+        until = (clocks.values().min() else 0) + rng.below(9)
+        _ = howfar("seal {at(until)}")
+        for name in clocks.keys() { clocks[name] = max(clocks[name], until) }
+      }
+
+      if round < 4 and rng.below(3) == 0 { continue }
+
+      var expected = List<export.Record>()
+      for name, clock in clocks {
+        expected.append(model.sessions(question, events.filter(e => e.console == name), clock))
+      }
+
+      expect_counts(howfar("run q"), expected, question.steps.size)
+      printed = howfar("sessions q").lines().map(text => "{text}")
+      expect printed.sorted() == expected.map(record => json.encode(record)).sorted()
+      expect printed.first_items(finished.size) == finished
+      finished = printed.filter(text => not text.contains("pending"))
+    }
+  })
+}
+
+// Compares the numbers in a report's table with these sessions.
+fn expect_counts(printed: Str, sessions: [export.Record], step_count: Int) {
+  finished = sessions.filter(session => session.outcome != "pending")
+  pending = sessions.filter(session => session.outcome == "pending")
+  for n in 0..=step_count {
+    [reached, _, stopped, waiting] =
+      printed.lines()[3 + n].words().list().last_items(4) else panic("a row is too short")
+    expect reached == "{finished.count(session => session.steps.size >= n)}"
+    expect waiting == "{pending.count(session => session.steps.size == n)}"
+    if n < step_count {
+      expect stopped == "{finished.count(session => session.steps.size == n)}"
+    }
+  }
 }

@@ -1,0 +1,146 @@
+// A slow, obvious model of what a query means. It sees every event at once, tries every chain, and
+// uses none of the program's logic.
+import json
+import random
+import ./export { Record }
+import ./helpers { line }
+
+pub data Sample { console: Text, second: Int, kind: Text, n: Int }
+pub data Want { kind: Text, n: Int? }
+
+pub data Question {
+  start: List<Want>,
+  end: List<Want>,
+  idle: Int?,
+  steps: List<Want>,
+  within: Int,
+  disqualify: List<Want>,
+}
+
+// `serial` keeps two batches from having the same lines.
+pub fn Sample.line(self, serial: Int) -> Text {
+  line(@console, @second, @kind, json.object().put("serial", serial).put("n", @n).finish())
+}
+
+fn Want.json(self) -> Text {
+  n = @n else return json.quote(@kind)
+  json.object().put("kind", @kind).put("n", n).finish()
+}
+
+fn list_json(wants: [Want]) -> Text { "[" + wants.map(want => want.json()).join(",") + "]" }
+
+pub fn Question.json(self) -> Text {
+  var session = json.object().raw("start", list_json(@start)).raw("end", list_json(@end))
+  if @idle is some(seconds) { session = session.text("idle", "{seconds}s") }
+  json
+    .object()
+    .object("session", session)
+    .raw("steps", list_json(@steps))
+    .text("within", "{@within}s")
+    .raw("disqualify", list_json(@disqualify))
+    .finish()
+}
+
+// Few kinds, so that one event often has several roles, and steps repeat.
+pub const kinds: List<Text> = ["a", "a", "a", "b", "b", "b", "c", "d", "e", "noise"]
+
+fn random_wants(edit rng: random.Rng, count: Int, choices: [Str]) -> List<Want> {
+  List.filled_by(count, _ => Want {
+    kind: choices[rng.below(choices.size)],
+    n: if rng.below(2) == 0 { none } else { rng.below(2) },
+  })
+}
+
+pub fn random_question(edit rng: random.Rng) -> Question {
+  var question = Question {
+    start: random_wants(edit rng, rng.below(3), ["c", "c", "a"]),
+    end: random_wants(edit rng, rng.below(2), ["d", "d", "b", "c"]),
+    idle: if rng.below(2) == 0 { none } else { 2 + rng.below(5) },
+    steps: random_wants(edit rng, 1 + rng.below(4), ["a", "b"]),
+    within: rng.below(9),
+    disqualify: random_wants(edit rng, rng.below(3), ["e", "e", "d"]),
+  }
+
+  if question.start.is_empty() and question.end.is_empty() { question.idle = 3 }
+
+  // This disqualifies some of a step's events. A query that disqualifies all of them is refused.
+  overlap = Want { kind: "b", n: 0 }
+  if rng.below(4) == 0 and not question.steps.has(overlap) { question.disqualify.push(overlap) }
+  question
+}
+
+fn Want.fits(self, event: Sample) -> Bool { @kind == event.kind and (@n is none or @n == event.n) }
+fn any_fits(wants: [Want], event: Sample) -> Bool { wants.any(want => want.fits(event)) }
+
+// Every valid chain that begins with `chain`, as positions in the session, earliest first.
+fn chains(question: Question, session: [Sample], chain: [Int]) -> List<List<Int>> {
+  var found: List<List<Int>> = [chain]
+  step = question.steps.get(chain.size) else return found
+  for next in (chain.last() else -1) + 1..session.size {
+    first = chain.first() else next
+    if step.fits(session[next])
+        and session[next].second - session[first].second <= question.within
+        and not session[first..next + 1].any(event => any_fits(question.disqualify, event)) {
+      found.append(chains(question, session, chain + [next]))
+    }
+  }
+
+  found
+}
+
+// `ending` is how and when the session finished.
+fn record(question: Question, session: [Sample], ending: (Str, Int)?) -> Record {
+  chain = chains(question, session, []).sorted_by(c => (-c.size, -(c.first() else 0)))[0]
+  base = Record {
+    console: session[0].console,
+    began: Moment.from_seconds(session[0].second),
+    steps: chain.map(at => Moment.from_seconds(session[at].second)),
+    outcome: "pending",
+  }
+
+  (how, second) = ending else return base
+  next_step = question.steps.get(chain.size) else return Record { ..base, outcome: "complete" }
+
+  for event in session[(chain.last() else -1) + 1..] {
+    stopped = Moment.from_seconds(event.second)
+    if question.disqualify.first_where(want => want.fits(event)) is some(want) {
+      label = if want.n is some(n) { "{want.kind} n={n}" } else { want.kind }
+      return Record { ..base, outcome: "disqualified", disqualified_by: label, stopped }
+    }
+
+    if next_step.fits(event) { return Record { ..base, outcome: "late", stopped } }
+  }
+
+  Record { ..base, outcome: how, stopped: Moment.from_seconds(second) }
+}
+
+// The sessions of one console, which has no more events before `clock`.
+pub fn sessions(question: Question, events: [Sample], clock: Int) -> List<Record> {
+  var records = List<Record>(), first = 0
+  while first < events.size {
+    if not question.start.is_empty() and not any_fits(question.start, events[first]) {
+      first += 1
+      continue
+    }
+
+    var last = first, ending: (Str, Int)? = none
+    loop {
+      silence = (events.get(last + 1)?.second else clock) - events[last].second
+      if any_fits(question.end, events[last]) {
+        ending = ("ended", events[last].second)
+      } else if question.idle is some(idle) and silence > idle {
+        ending = ("idle", events[last].second)
+      } else if events.get(last + 1) is some(next) and any_fits(question.start, next) {
+        ending = ("restarted", next.second)
+      }
+
+      if ending is not none or last + 1 == events.size { break }
+      last += 1
+    }
+
+    records.push(record(question, events[first..last + 1], ending))
+    first = last + 1
+  }
+
+  records
+}
