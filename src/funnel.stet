@@ -71,6 +71,8 @@ pub data Group {
   examples: List<Session> = [],  // the latest, with the newest first
 }
 
+pub fn Group.count(self) -> Int { @by_console.values().sum() }
+
 fn Group.add(edit self, session: Session, max_examples: Size) {
   @by_console.increment(session.console)
 

@@ -8,6 +8,7 @@ import ./event { Name }
 import ./executor
 import ./export
 import ./ingest
+import ./places
 import ./query { Query }
 import ./report
 import ./store
@@ -20,7 +21,7 @@ type Command =
   | add(file: cli.File?)  // store events from JSON Lines, or from standard input
   | seal(time: Moment, Consoles)  // promise that no more events will come before this time
   | define(name: Name, file: cli.File?)  // save a query from JSON, or from standard input
-  | run(name: Name)  // bring a query up to date, and report how far sessions got
+  | run(name: Name, Run)  // bring a query up to date, and report how far sessions got
   | sessions(name: Name)  // print the sessions of its last run as JSON Lines
   | drop(name: Name)  // remove a query and its sessions
   | events(Consoles)  // print the stored events as JSON Lines
@@ -30,12 +31,17 @@ data Init {
   segment_size: Size = 16_777_216,  // start a new file after about this many bytes of events
 }
 
+data Run {
+  examples: Size = 1,  // how many sessions to show for each place
+}
+
 data Consoles {
   console: List<Text>,  // only this console; may be repeated
 }
 
 Options is cli.Cli { folder as "STORE", command as "COMMAND" }
 Init is cli.Cli { segment_size as "--segment-size BYTES" }
+Run is cli.Cli { examples as "--examples N" }
 Consoles is cli.Cli { console as "--console NAME" }
 
 fn execute(folder: Path, command: Command) {
@@ -45,7 +51,7 @@ fn execute(folder: Path, command: Command) {
     :seal(until, options) =>
       store.change(folder, (edit db) => ingest.seal(edit db, options.console, until, Clock.now()))
     :define(name, file) => define_query(folder, name, file?.path())
-    :run(name) => run_query(folder, name)
+    :run(name, options) => run_query(folder, name, options.examples)
     :sessions(name) => print_sessions(folder, name)
     :drop(name) => store.change(folder, (edit db) => executor.drop(edit db, name))
     :events(options) => print_events(folder, options.console)
@@ -71,11 +77,12 @@ fn define_query(folder: Path, name: Name, file: Path?) {
 }
 
 // The report is printed only once its sessions are durable.
-fn run_query(folder: Path, name: Name) {
+fn run_query(folder: Path, name: Name, max_examples: Size) {
   io.write_stdout(store.change(folder, (edit db) => {
     executor.catch_up(edit db, name)
     saved = db.manifest.query(name)
-    report.counts(saved.query, executor.tally(db, saved, max_examples: 0))
+    tally = executor.tally(db, saved, max_examples)
+    report.counts(saved.query, tally) + places.describe(db, saved.query, tally)
   }))
 }
 

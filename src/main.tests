@@ -153,9 +153,18 @@ test "a run counts sessions, and picks up those that were open" with scenarios {
       1 rom                    2  100.0%        0        1
       2 kernel                 2  100.0%        1        0
       3 login                  1   50.0%        -        0
+
+      Stopped at step 2 kernel, disqualified by panic: 1 session
+        on a (1)
+
+      Reached every step: 1 session
+        on a (1)
+
+      Pending at step 1 rom: 1 session
+        on b (1)
       `
     expect howfar("status").ends_with("boot                     5\n")
-    for _ in 0..2 { expect howfar("run boot") == expected + "\n" }
+    for _ in 0..2 { expect howfar("run boot --examples 0") == expected + "\n" }
 
     _ = howfar("seal {at(101)}")
     expect howfar("run boot").starts_with("2 finished sessions, 1 pending\n")
@@ -250,4 +259,66 @@ fn expect_counts(printed: Str, sessions: [export.Record], step_count: Int) {
       expect stopped == "{finished.count(session => session.steps.size == n)}"
     }
   }
+}
+
+test "examples show each chain, and what came after it" with scenarios {
+  with_store(() => {
+    _ = howfar("define boot", boot_query)
+    _ = howfar("add", lines("a", "on@0 rom@1 kernel@40 disk@41") + lines("b", "on@0 rom@2 dram@3"))
+    _ = howfar("add", lines("c", "on@0 rom@1") + line("c", 2, "panic", `{"pc":7}`))
+    _ = howfar("add", lines("c", "dump@3 off@4 on@5 rom@6 x@7 x@8 on@9 x@10 x@11 x@12 off@13"))
+    _ = howfar("add", lines("a", "on@50") + line("a", 51, "red\u{1b}[31m"))
+    _ = howfar("seal {at(104)}")
+    expected = `
+      Stopped at step 0 (session began), then ended: 1 session
+        on c (1)
+        c, began 1970-01-01T00:00:09.000Z
+          +3.000s  last heard  x
+          +4.000s  end         off
+
+      Stopped at step 1 rom, disqualified by panic: 1 session
+        on c (1)
+        c, began 1970-01-01T00:00:00.000Z
+          +1.000s  step 1        rom
+          +2.000s  disqualifies  panic {"pc":7}
+          +3.000s  last heard    dump
+          +4.000s  end           off
+
+      Stopped at step 1 rom, the next came after 30s: 1 session
+        on a (1)
+        a, began 1970-01-01T00:00:00.000Z
+           +1.000s  step 1      rom
+          +40.000s  too late    kernel
+          +41.000s  last heard  disk
+          +50.000s  restart     on
+
+      Stopped at step 1 rom, then restarted: 1 session
+        on c (1)
+        c, began 1970-01-01T00:00:05.000Z
+          +1.000s  step 1      rom
+          +3.000s  last heard  x
+          +4.000s  restart     on
+
+      Stopped at step 1 rom, then went silent: 1 session
+        on b (1)
+        b, began 1970-01-01T00:00:00.000Z
+          +2.000s  step 1      rom
+          +3.000s  last heard  dram
+
+      Pending at step 0 (session began): 1 session
+        on a (1)
+        a, began 1970-01-01T00:00:50.000Z
+          +1.000s  last heard  red�[31m
+      `
+    expect howfar("run boot").lines()[8..] == expected.lines()
+  })
+}
+
+test "a place names the consoles that stop there most" with scenarios {
+  with_store(() => {
+    _ = howfar("define boot", boot_query)
+    for name in "g f e d c b a".words() { _ = howfar("add", lines(name, "on@0 off@1")) }
+    _ = howfar("add", lines("f", "on@2 off@3"))
+    expect howfar("run boot").contains("on f (2), a (1), b (1), c (1), d (1) and 2 more\n")
+  })
 }

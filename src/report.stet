@@ -27,7 +27,7 @@ pub fn counts(query: Query, tally: Tally) -> Text {
 }
 
 // Steps are shown counted from 1, so 0 is a session that has reached none.
-fn step_title(query: Query, number: Size) -> Text {
+pub fn step_title(query: Query, number: Size) -> Text {
   if number == 0 { "0 (session began)" } else { "{number} {safe(query.steps[number - 1].label())}" }
 }
 
@@ -64,4 +64,4 @@ pub fn status(manifest: Manifest) -> Text {
 }
 
 // A serial console's output may have escape sequences in it, which mustn't reach the terminal.
-fn safe(text: Str) -> Text { printf.replace_control_chars(text) }
+pub fn safe(text: Str) -> Text { printf.replace_control_chars(text) }

@@ -175,3 +175,20 @@ pub fn Store.add_file(edit self, contents: [u8]) -> Size {
 pub fn Store.segment(self, summary: Summary) -> Segment {
   Segment.open(@path(summary.file), summary)
 }
+
+// Reads the event with this id.
+pub fn Store.row(self, id: Size) -> Row { @segment(@manifest.segments_from(id)[0]).row(id) }
+
+// The id of a console's last event among the ids `from..until`.
+pub fn Store.last_event(self, console: Size, from: Size, until: Size) -> Size? {
+  for summary in reverse @manifest.segments_from(from) {
+    if summary.first_id >= until { continue }
+
+    consoles = @segment(summary).timeline().consoles
+    for id in reverse max(from, summary.first_id)..min(until, summary.end_id()) {
+      if consoles[id - summary.first_id] == console { return id }
+    }
+  }
+
+  none
+}

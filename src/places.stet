@@ -1,0 +1,114 @@
+// The part of a report that says where sessions stopped, with examples of their events.
+import time
+import unicode
+import ./funnel { Group, Place, Tally }
+import ./query { Query }
+import ./report { safe, step_title }
+import ./sessions { Session }
+import ./store { Manifest, Store }
+
+const max_consoles_named = 5
+
+// The places are in the order of the steps, with the commonest first at each, and pending last.
+pub fn describe(store: Store, query: Query, tally: Tally) -> Text {
+  places = tally.places.keys().sorted_by(
+    place => (
+      place.outcome is :pending,
+      place.steps,
+      -tally.places[place].count(),
+      heading(query, place),
+    )
+  )
+
+  var out = ""
+  for place in places {
+    group = tally.places[place]
+    out.add("\n{heading(query, place)}: {group.count().with_noun("session", "sessions")}\n")
+    out.add("  on {busiest_consoles(store.manifest, group)}\n")
+    for session in group.examples { out.add(example(store, session)) }
+  }
+
+  out
+}
+
+fn heading(query: Query, place: Place) -> Text {
+  step = "step {step_title(query, place.steps)}"
+  match place.outcome {
+    :complete => "Reached every step"
+    :disqualified(at) => "Stopped at {step}, disqualified by {safe(query.disqualify[at].label())}"
+    :late => "Stopped at {step}, the next came after {time.format_duration(query.within)}"
+    :idle => "Stopped at {step}, then went silent"
+    :restarted => "Stopped at {step}, then restarted"
+    :ended => "Stopped at {step}, then ended"
+    :pending => "Pending at {step}"
+  }
+}
+
+fn busiest_consoles(manifest: Manifest, group: Group) -> Text {
+  counts = group.by_console
+    .map((console, count) => (safe(manifest.consoles[console].name), count))
+    .sorted_by(((name, count)) => (-count, name[..]))
+  named = counts.first_items(max_consoles_named)
+    .map(((name, count)) => "{name} ({count.with_commas()})")
+    .join(", ")
+  if counts.size > max_consoles_named {
+    "{named} and {counts.size - max_consoles_named} more"
+  } else {
+    named
+  }
+}
+
+fn example(store: Store, session: Session) -> Text {
+  var rows = List<List<Text>>()
+  for id, roles in notable_events(store, session) {
+    row = store.row(id)
+    rows.push([
+      offset(row.time - session.first.time),
+      roles.join(", "),
+      safe("{row.kind} {row.fields}"),
+    ])
+  }
+
+  console = safe(store.manifest.consoles[session.console].name)
+  var out = "  {console}, began {time.format(session.first.time)}\n"
+  for line in unicode.format_table(rows, [:right, :left, :left]).lines() {
+    out.add("    {line.trim_end()}\n")
+  }
+
+  out
+}
+
+// The ids of the events that tell a session's story, in order, each with the parts that it played.
+fn notable_events(store: Store, session: Session) -> Map<Size, List<Text>> {
+  var roles = Map<Size, List<Text>>()
+  for at, mark in session.chain { roles.get_or_insert(mark.id, []).push("step {at + 1}") }
+
+  match session.obstacle {
+    some(:disqualified(_, mark)) => roles.get_or_insert(mark.id, []).push("disqualifies")
+    some(:late(mark)) => roles.get_or_insert(mark.id, []).push("too late")
+    none => {}
+  }
+
+  // The last thing that a board said is often the best clue, even if the query doesn't name it.
+  heard_until = match session.ending {
+    some(:restarted(mark) | :ended(mark)) => mark.id
+    some(:idle(mark)) => mark.id + 1
+    none => store.manifest.event_count()
+  }
+
+  if store.last_event(session.console, session.first.id, heard_until) is some(id) {
+    roles.get_or_insert(id, []).push("last heard")
+  }
+
+  match session.ending {
+    some(:restarted(mark)) => roles.get_or_insert(mark.id, []).push("restart")
+    some(:ended(mark)) => roles.get_or_insert(mark.id, []).push("end")
+    some(:idle(_)) | none => {}
+  }
+
+  roles
+}
+
+fn offset(since_start: Duration) -> Text {
+  "+{since_start.ms() / 1000}.{(since_start.ms() % 1000).zero_pad(3)}s"
+}
