@@ -23,9 +23,11 @@ type Command =
   | define(name: Name, file: cli.File?)  // save a query from JSON, or from standard input
   | run(name: Name, Run)  // bring a query up to date, and report how far sessions got
   | sessions(name: Name)  // print the sessions of its last run as JSON Lines
+  | explain(name: Name)  // show which indexes a query reads
   | drop(name: Name)  // remove a query and its sessions
   | events(Consoles)  // print the stored events as JSON Lines
   | status  // list what the store holds
+  | check  // read every file, and fail if one is damaged
 
 data Init {
   segment_size: Size = 16_777_216,  // start a new file after about this many bytes of events
@@ -53,8 +55,10 @@ fn execute(folder: Path, command: Command) {
     :define(name, file) => define_query(folder, name, file?.path())
     :run(name, options) => run_query(folder, name, options.examples)
     :sessions(name) => print_sessions(folder, name)
+    :explain(name) => explain_query(folder, name)
     :drop(name) => store.change(folder, (edit db) => executor.drop(edit db, name))
     :events(options) => print_events(folder, options.console)
+    :check => check_store(folder)
     :status => io.write_stdout(report.status(store.open_to_read(folder).manifest))
   }
 }
@@ -92,6 +96,22 @@ fn print_sessions(folder: Path, name: Name) {
   io.with_stdout(print => executor.each_session(db, saved, session => {
     print(export.line(saved.query, db.manifest.consoles[session.console].name, session))
   }))
+}
+
+fn explain_query(folder: Path, name: Name) {
+  db = store.open_to_read(folder)
+  saved = db.manifest.query(name)
+  io.write_stdout(report.explain(db, saved.query, saved.next_id))
+}
+
+fn check_store(folder: Path) {
+  db = store.open_to_read(folder)
+  for summary in db.manifest.segments { _ = db.segment(summary).rows() }
+  for _, saved in db.manifest.queries {
+    executor.each_session(db, saved, _ => {})
+  }
+
+  io.write_stdout("ok\n")
 }
 
 fn print_events(folder: Path, console_names: [Text]) {

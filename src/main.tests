@@ -322,3 +322,55 @@ test "a place names the consoles that stop there most" with scenarios {
     expect howfar("run boot").contains("on f (2), a (1), b (1), c (1), d (1) and 2 more\n")
   })
 }
+
+test "explain lists the indexes that a query merges" with scenarios {
+  with_boots(() => {
+    _ = howfar("add", lines("b", "x@2 x@3 y@4"))
+    expected = `
+      merges index  events
+      on                 3
+      off                1
+      rom                3
+      kernel             2
+      login              1
+      panic              1
+
+      skips 2 indexes with 3 events
+      reads the timeline, for every event's time
+      the next run scans 2 of 4 segments
+      `
+    expect howfar("explain boot") == expected + "\n"
+  })
+}
+
+// With a run after it, the store's files are a manifest, a log and four segments.
+test "a damaged file is reported, and never changes an answer" (position: u16, is_cut: Bool)
+    with scenarios {
+  set_time_limit(120s)
+  with_boots(() => {
+    commands = ["check", "events", "run boot", "sessions boot", "explain boot"]
+    _ = howfar("run boot")
+    answers = commands.map(command => CommandResult { stdout: howfar(command) })
+
+    paths = List.filled_by(6, n => if n == 0 { "db/manifest" } else { "db/{n.zero_pad(8)}.blocks" })
+    for path in paths {
+      whole = read_file_bytes(path) else panic("the store has no {path}")
+      var broken = copy whole
+      offset = Int(position) % whole.size
+      if is_cut { broken.truncate(offset) } else { broken[offset] ^= 1 }
+      write_file(path, broken)
+
+      damaged = CommandResult { exit_code: 3, stderr: "howfar: {path} is damaged\n" }
+      expect run_command("db check") == damaged
+      for n, command in commands {
+        // What's printed before the damage is met has to be right too.
+        answer = run_command("db {command}")
+        expect answer == answers[n]
+          or (answer == CommandResult { ..damaged, stdout: answer.stdout }
+            and answers[n].stdout.starts_with(answer.stdout))
+      }
+
+      write_file(path, whole)
+    }
+  })
+}

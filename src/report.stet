@@ -3,8 +3,9 @@ import printf
 import time
 import unicode
 import ./funnel { Tally }
+import ./plan { Plan }
 import ./query { Query }
-import ./store { Manifest }
+import ./store { Manifest, Store }
 
 // A row for each step: how many finished sessions reached it, how many of those got no further, and
 // how many pending ones have got exactly that far.
@@ -37,6 +38,40 @@ fn share(part: Int, total: Int) -> Text {
 
   tenths = part * 1000 / total
   "{tenths / 10}.{tenths % 10}%"
+}
+
+// What the query reads of the whole store, and how much of that is left for its next run.
+pub fn explain(store: Store, query: Query, next_id: Size) -> Text {
+  plan = Plan.new(query)
+  var merged = Map.of(plan.kinds(), kind => (kind, 0)), skipped = Map<Text, Int>()
+  for summary in store.manifest.segments {
+    for listing in store.segment(summary).listings() {
+      if edit merged.get(listing.kind) is some(count) {
+        count += listing.count
+      } else {
+        skipped.get_or_insert(listing.kind, 0) += listing.count
+      }
+    }
+  }
+
+  var rows: List<List<Text>> = [["merges index", "events"]]
+  for kind, count in merged { rows.push([safe(kind), count.with_commas()]) }
+
+  skipped_events = skipped.values().sum().with_noun("event", "events")
+  timeline = if plan.needs_timeline {
+    "reads the timeline, for every event's time"
+  } else {
+    "skips the timeline"
+  }
+
+  segments = store.manifest.segments.size.with_noun("segment", "segments")
+  """
+    {unicode.format_table(rows, [:left, :right])}
+    skips {skipped.size.with_noun("index", "indexes")} with {skipped_events}
+    {timeline}
+    the next run scans {store.manifest.segments_from(next_id).size} of {segments}
+
+    """
 }
 
 pub fn status(manifest: Manifest) -> Text {
