@@ -20,9 +20,12 @@ pub fn define(edit store: Store, name: Name, query: Query) {
   store.manifest.queries[name] = SavedQuery { query, log_file }
 }
 
-pub fn drop(edit store: Store, name: Name) {
-  _ = store.manifest.query(name)
+// Returns whether it was there. A missing one isn't refused, so that a drop which was interrupted
+// can be run again, and finish removing its file.
+pub fn drop(edit store: Store, name: Name) -> Bool {
+  was_there = store.manifest.queries.has(name)
   store.manifest.queries.retain((other, _) => other != name)
+  was_there
 }
 
 // Brings a query up to date with the store's events and clocks.

@@ -56,7 +56,7 @@ fn execute(folder: Path, command: Command) {
     :run(name, options) => run_query(folder, name, options.examples)
     :sessions(name) => print_sessions(folder, name)
     :explain(name) => explain_query(folder, name)
-    :drop(name) => store.change(folder, (edit db) => executor.drop(edit db, name))
+    :drop(name) => drop_query(folder, name)
     :events(options) => print_events(folder, options.console)
     :check => check_store(folder)
     :status => io.write_stdout(report.status(store.open_to_read(folder).manifest))
@@ -78,6 +78,11 @@ fn define_query(folder: Path, name: Name, file: Path?) {
   }
 
   store.change(folder, (edit db) => executor.define(edit db, name, query))
+}
+
+fn drop_query(folder: Path, name: Name) {
+  was_there = store.change(folder, (edit db) => executor.drop(edit db, name))
+  if not was_there { io.write_stdout("there was no such query\n") }
 }
 
 // The report is printed only once its sessions are durable.

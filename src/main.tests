@@ -1,7 +1,8 @@
 // These tests run the real main on a simulated machine.
 import random
 import server/scenarios {
-  CommandResult, check_all_or_nothing, read_file, read_file_bytes, run_command, write_file,
+  CommandResult, check_all_or_nothing, check_concurrent, read_file, read_file_bytes, run_command,
+  write_file,
 }
 import ./helpers { at, howfar, line, lines, refusal }
 import ./model
@@ -181,7 +182,8 @@ test "a query can be dropped, but not changed" with scenarios {
     expect refusal("define other", `{}`).starts_with("bad query: ")
 
     expect howfar("drop boot") == ""
-    for command in ["run", "drop"] {
+    expect howfar("drop boot") == "there was no such query\n"
+    for command in ["run", "sessions", "explain"] {
       expect refusal("{command} boot") == "there's no query named boot"
     }
 
@@ -373,4 +375,39 @@ test "a damaged file is reported, and never changes an answer" (position: u16, i
       write_file(path, whole)
     }
   })
+}
+
+// Every command that writes, and one that reads.
+table Action | arguments: Str {
+  add        | "db add more"
+  add_other  | "db add other"
+  seal       | "db seal 1970-01-01T00:02:00Z"
+  define     | "db define second query"
+  run        | "db run boot"
+  drop       | "db drop boot"
+  read       | "db events"
+}
+
+const state_commands: List<Text> = ["db status", "db events", "db sessions boot", "db check"]
+
+fn with_inputs(scene: fn()) {
+  with_boots(() => {
+    write_file("more", lines("a", "on@20 rom@21"))
+    write_file("other", lines("a", "kernel@21") + lines("c", "on@0"))
+    write_file("query", boot_query)
+    scene()
+  })
+}
+
+test "seal, define, run and drop are all or nothing" with scenarios {
+  set_time_limit(300s)
+  action = each(Action.seal, Action.define, Action.run, Action.drop)
+  with_inputs(() => check_all_or_nothing(action.arguments, reads: state_commands))
+}
+
+test "two commands at once act as if one ran after the other" with scenarios {
+  set_time_limit(300s)
+  first = each(Action.all)
+  second = each(Action.all)
+  with_inputs(() => check_concurrent(first.arguments, second.arguments, reads: state_commands))
 }
