@@ -38,7 +38,7 @@ data Run {
 }
 
 data Consoles {
-  console: List<Text>,  // only this console; may be repeated
+  console: List<Text>,  // only this console
 }
 
 Options is cli.Cli { folder as "STORE", command as "COMMAND" }

@@ -4,10 +4,14 @@ import unicode
 import ./funnel { Group, Place, Tally }
 import ./query { Query }
 import ./report { safe, step_title }
+import ./segment { Row }
 import ./sessions { Session }
-import ./store { Manifest, Store }
+import ./store { Manifest, Span, Store }
 
 const max_consoles_named = 5
+
+// The ids of the events that an example shows, in order, each with the parts that it played.
+type Story = Map<Size, List<Text>>
 
 // The places are in the order of the steps, with the commonest first at each, and pending last.
 pub fn describe(store: Store, query: Query, tally: Tally) -> Text {
@@ -20,12 +24,26 @@ pub fn describe(store: Store, query: Query, tally: Tally) -> Text {
     )
   )
 
+  // The examples' events are read together, since most of them share a few indexes.
+  examples = tally.places.values().flat_map(group => group.examples)
+  last_heard = store.last_events(examples.map(session => heard_span(store.manifest, session)))
+  stories = Map.of(
+    examples,
+    session => (
+      session.first.id,
+      story(session, last_heard.get(heard_span(store.manifest, session))),
+    ),
+  )
+  events = store.find_rows(stories.values().flat_map(told => told.keys()))
+
   var out = ""
   for place in places {
     group = tally.places[place]
     out.add("\n{heading(query, place)}: {group.count().with_noun("session", "sessions")}\n")
     out.add("  on {busiest_consoles(store.manifest, group)}\n")
-    for session in group.examples { out.add(example(store, session)) }
+    for session in group.examples {
+      out.add(example(store.manifest, session, stories[session.first.id], events))
+    }
   }
 
   out
@@ -58,10 +76,10 @@ fn busiest_consoles(manifest: Manifest, group: Group) -> Text {
   }
 }
 
-fn example(store: Store, session: Session) -> Text {
+fn example(manifest: Manifest, session: Session, told: Story, events: Map<Size, Row>) -> Text {
   var rows = List<List<Text>>()
-  for id, roles in notable_events(store, session) {
-    row = store.row(id)
+  for id, roles in told {
+    row = events[id]
     rows.push([
       offset(row.time - session.first.time),
       roles.join(", "),
@@ -69,7 +87,7 @@ fn example(store: Store, session: Session) -> Text {
     ])
   }
 
-  console = safe(store.manifest.consoles[session.console].name)
+  console = safe(manifest.consoles[session.console].name)
   var out = "  {console}, began {time.format(session.first.time)}\n"
   for line in unicode.format_table(rows, [:right, :left, :left]).lines() {
     out.add("    {line.trim_end()}\n")
@@ -78,9 +96,19 @@ fn example(store: Store, session: Session) -> Text {
   out
 }
 
-// The ids of the events that tell a session's story, in order, each with the parts that it played.
-fn notable_events(store: Store, session: Session) -> Map<Size, List<Text>> {
-  var roles = Map<Size, List<Text>>()
+// A session's events, apart from the one that ended it.
+fn heard_span(manifest: Manifest, session: Session) -> Span {
+  until = match session.ending {
+    some(:restarted(mark) | :ended(mark)) => mark.id
+    some(:idle(mark)) => mark.id + 1
+    none => manifest.event_count()
+  }
+
+  Span { console: session.console, from: session.first.id, until }
+}
+
+fn story(session: Session, last_heard: Size?) -> Story {
+  var roles: Story = Map()
   for at, mark in session.chain { roles.get_or_insert(mark.id, []).push("step {at + 1}") }
 
   match session.obstacle {
@@ -90,15 +118,7 @@ fn notable_events(store: Store, session: Session) -> Map<Size, List<Text>> {
   }
 
   // The last thing that a board said is often the best clue, even if the query doesn't name it.
-  heard_until = match session.ending {
-    some(:restarted(mark) | :ended(mark)) => mark.id
-    some(:idle(mark)) => mark.id + 1
-    none => store.manifest.event_count()
-  }
-
-  if store.last_event(session.console, session.first.id, heard_until) is some(id) {
-    roles.get_or_insert(id, []).push("last heard")
-  }
+  if last_heard is some(id) { roles.get_or_insert(id, []).push("last heard") }
 
   match session.ending {
     some(:restarted(mark)) => roles.get_or_insert(mark.id, []).push("restart")

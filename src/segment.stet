@@ -103,13 +103,21 @@ pub fn Segment.rows(self) -> List<Row> {
   rows
 }
 
-// Reads one event.
-pub fn Segment.row(self, id: Size) -> Row {
-  require @summary.first_id <= id < @summary.end_id()
+// Reads the events with these ids, and each index that holds one of them just once.
+pub fn Segment.find_rows(self, ids: [Size]) -> Map<Size, Row> {
+  require ids.all(id => @summary.first_id <= id < @summary.end_id())
 
-  listing = @listings()[@timeline().kinds[id - @summary.first_id]]
-  index = @index(listing)
-  index.row(index.ids.partition_point(other => other < id), listing.kind)
+  kinds = @timeline().kinds
+  var rows = Map<Size, Row>()
+  for kind, wanted in ids.group_by(id => kinds[id - @summary.first_id]) {
+    listing = @listings()[kind]
+    index = @index(listing)
+    for id in wanted {
+      rows[id] = index.row(index.ids.partition_point(other => other < id), listing.kind)
+    }
+  }
+
+  rows
 }
 
 fn Index.row(self, at: Size, kind: Name) -> Row {

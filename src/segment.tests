@@ -25,7 +25,7 @@ test "rows read back, together and one at a time" (events: List<(u8, Moment, Kin
     events.map(((console, time, kind, fields)) => Row { console, time, kind: kind.name, fields })
   segment = Segment.open("segment", saved(rows))
   expect segment.rows() == rows
-  for position, row in rows { expect segment.row(100 + position) == row }
+  for position, row in rows { expect segment.find_rows([100 + position]).values() == [row] }
 }
 
 test "an index holds only its own kind" {

@@ -176,19 +176,37 @@ pub fn Store.segment(self, summary: Summary) -> Segment {
   Segment.open(@path(summary.file), summary)
 }
 
-// Reads the event with this id.
-pub fn Store.row(self, id: Size) -> Row { @segment(@manifest.segments_from(id)[0]).row(id) }
+// Reads the events with these ids.
+pub fn Store.find_rows(self, ids: [Size]) -> Map<Size, Row> {
+  var rows = Map<Size, Row>()
+  for summary, wanted in ids.group_by(id => @manifest.segments_from(id)[0]) {
+    for id, row in @segment(summary).find_rows(wanted) { rows[id] = row }
+  }
 
-// The id of a console's last event among the ids `from..until`.
-pub fn Store.last_event(self, console: Size, from: Size, until: Size) -> Size? {
-  for summary in reverse @manifest.segments_from(from) {
-    if summary.first_id >= until { continue }
+  rows
+}
+
+// One console's events among the ids `from..until`.
+pub data Span { console: Size, from: Size, until: Size }
+
+// The id of the last event in each span that has any.
+pub fn Store.last_events(self, spans: [Span]) -> Map<Span, Size> {
+  var found = Map<Span, Size>()
+  for summary in reverse @manifest.segments {
+    wanted = spans.filter(
+      span => span.from < summary.end_id() and summary.first_id < span.until and not found.has(span)
+    )
+    if wanted.is_empty() { continue }
 
     consoles = @segment(summary).timeline().consoles
-    for id in reverse max(from, summary.first_id)..min(until, summary.end_id()) {
-      if consoles[id - summary.first_id] == console { return id }
+    for span in wanted {
+      first = max(span.from - summary.first_id, 0)
+      part = consoles[first..min(span.until - summary.first_id, consoles.size)]
+      if part.find_last_where(console => console == span.console) is some(at) {
+        found[span] = summary.first_id + first + at
+      }
     }
   }
 
-  none
+  found
 }
