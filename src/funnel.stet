@@ -66,24 +66,22 @@ pub fn outcome(session: Session, step_count: Size) -> Outcome {
 pub data Place { steps: Size, outcome: Outcome }
 
 // The sessions that stopped at one place.
-pub data Group {
-  by_console: Map<Size, Int> = Map(),
-  examples: List<Session> = [],  // the latest, with the newest first
-}
+pub type Group { pub readonly by_console: Map<Size, Int> = Map(), latest: Heap<Session> = Heap() }
 
 pub fn Group.count(self) -> Int { @by_console.values().sum() }
 
+// The newest comes first.
+pub fn Group.examples(self) -> List<Session> { @latest.unordered().sorted_by(began).reversed() }
+
+// Sessions are saved in an order that depends on when the query ran, and examples mustn't.
+fn began(session: Session) -> (Moment, Size) { (session.first.time, session.first.id) }
+
+fn is_older(a: Session, b: Session) -> Bool { began(a) < began(b) }
+
 fn Group.add(edit self, session: Session, max_examples: Size) {
   @by_console.increment(session.console)
-
-  // Sessions are saved in an order that depends on when the query ran, and examples mustn't.
-  at = @examples.partition_point(
-    example => (example.first.time, example.first.id) > (session.first.time, session.first.id)
-  )
-  if at < max_examples {
-    @examples.insert(at, session)
-    @examples.truncate(max_examples)
-  }
+  @latest.push(session, is_older)
+  if @latest.size > max_examples { @latest.pop(is_older) }
 }
 
 pub type Tally {

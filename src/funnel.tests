@@ -29,6 +29,6 @@ test "a place keeps its latest examples, in whatever order they come" {
   var tally = Tally.new(2, max_examples: 2)
   for id in [3, 8, 1, 5] { tally.add(session(id, 1, :idle(mark(9)))) }
   group = tally.places[Place { steps: 1, outcome: :idle }]
-  expect group.examples.map(example => example.first.id) == [8, 5]
+  expect group.examples().map(example => example.first.id) == [8, 5]
   expect group.by_console == Map.of_pairs([(1, 3), (0, 1)])
 }

@@ -25,7 +25,7 @@ pub fn describe(store: Store, query: Query, tally: Tally) -> Text {
   )
 
   // The examples' events are read together, since most of them share a few indexes.
-  examples = tally.places.values().flat_map(group => group.examples)
+  examples = tally.places.values().flat_map(group => group.examples())
   last_heard = store.last_events(examples.map(session => heard_span(store.manifest, session)))
   stories = Map.of(
     examples,
@@ -41,7 +41,7 @@ pub fn describe(store: Store, query: Query, tally: Tally) -> Text {
     group = tally.places[place]
     out.add("\n{heading(query, place)}: {group.count().with_noun("session", "sessions")}\n")
     out.add("  on {busiest_consoles(store.manifest, group)}\n")
-    for session in group.examples {
+    for session in group.examples() {
       out.add(example(store.manifest, session, stories[session.first.id], events))
     }
   }
