@@ -2,6 +2,8 @@
 # Tests the output and exit codes of the built program, $PROGRAM. It runs in an empty folder.
 set -eu
 
+example=$(dirname "$0")/../example
+
 # Runs a command, saves what it prints in the files out and err, and checks its exit code.
 expect_exit() {
   expected_code=$1
@@ -21,9 +23,20 @@ expect_text() {
 expect_exit 1 "$PROGRAM" db status
 expect_text err 'no store'
 
+# The example in README.md.
 expect_exit 0 "$PROGRAM" db init
-expect_exit 0 "$PROGRAM" db status
-expect_text out '0 events'
+expect_exit 0 "$PROGRAM" db add "$example/bench.jsonl"
+expect_exit 0 "$PROGRAM" db define boot "$example/boot.json"
+expect_exit 0 "$PROGRAM" db seal 2026-03-01T09:10:00Z
+expect_exit 0 "$PROGRAM" db run boot
+diff "$example/report.txt" out
+
+expect_exit 2 "$PROGRAM" db add missing
+expect_text err 'no such file or folder'
+
+truncate -s 20 db/00000001.blocks
+expect_exit 3 "$PROGRAM" db check
+expect_text err 'db/00000001.blocks is damaged'
 
 expect_exit 0 "$PROGRAM" --help
 expect_text out usage
