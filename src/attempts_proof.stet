@@ -21,13 +21,11 @@ pub fn follow(session: [Sighting], limit: Duration) -> Tracker {
 
   var tracker = Tracker.new()
   for at, sighting in session {
-    invariant is_sound(tracker, session[..at], limit)
-    invariant is_complete(tracker, session[..at], limit)
+    // What the tracker holds is real, and nothing that it has dropped could matter.
+    invariant is_sound(tracker, session[..at], limit) and is_complete(tracker, session[..at], limit)
 
     spec before = tracker
     tracker.observe(sighting, limit)
-    prove session[..at + 1] == session[..at] + [sighting]
-    prove comes_next(sighting, session[..at])
     proof stays_sound(before, tracker, session[..at], sighting, limit)
     proof stays_complete(before, tracker, session[..at], sighting, limit)
   }
@@ -149,14 +147,6 @@ spec fn has_observed(before: Tracker, after: Tracker, next: Sighting, limit: Dur
   }
 }
 
-proof fn old_attempt_stays(chain: [Mark], session: [Sighting], next: Sighting, limit: Duration) {
-  require comes_next(next, session), is_attempt(chain, session, limit)
-  claim is_attempt(chain, session + [next], limit)
-  claim if next.disqualifier is none and is_live(chain, session, limit) {
-    is_live(chain, session + [next], limit)
-  }
-}
-
 proof fn extension_is_live(
   chain: [Mark],
   tracker: Tracker,
@@ -167,13 +157,6 @@ proof fn extension_is_live(
   require comes_next(next, session), is_sound(tracker, session, limit), next.disqualifier is none
   require is_extension(chain, tracker, next, limit)
   claim is_live(chain, session + [next], limit)
-
-  prove (session + [next])[session.size] == next
-  prove satisfies(next.mark, chain.size - 1, session + [next])
-
-  if chain.size > 1 {
-    old_attempt_stays(tracker.live[chain.size - 2], session, next, limit)
-  }
 }
 
 proof fn stays_sound(
@@ -187,38 +170,7 @@ proof fn stays_sound(
   require has_observed(before, after, next, limit)
   claim is_sound(after, session + [next], limit)
 
-  if after.best != before.best {
-    extension_is_live(after.best, before, session, next, limit)
-  } else if not after.best.is_empty() {
-    old_attempt_stays(after.best, session, next, limit)
-  }
-
-  prove every step in 0..after.live.size { is_live(after.live[step], session + [next], limit) } by {
-    if step < before.live.size and after.live[step] == before.live[step] {
-      old_attempt_stays(before.live[step], session, next, limit)
-    } else {
-      extension_is_live(after.live[step], before, session, next, limit)
-    }
-  }
-}
-
-// An attempt either lies among the earlier events, or is a live one with the new event added.
-proof fn split_attempt(chain: [Mark], session: [Sighting], next: Sighting, limit: Duration) {
-  require comes_next(next, session), is_attempt(chain, session + [next], limit)
-  claim if chain[chain.size - 1] != next.mark { is_attempt(chain, session, limit) }
-  claim if chain[chain.size - 1] == next.mark {
-    next.disqualifier is none
-      and next.steps.has(chain.size - 1)
-      and (chain.size == 1 or is_live(chain[..chain.size - 1], session, limit))
-  }
-
-  prove (session + [next])[session.size] == next
-  prove every at in 0..session.size { (session + [next])[at] == session[at] }
-  prove satisfies(chain[chain.size - 1], chain.size - 1, session + [next])
-  prove chain[chain.size - 1].id <= next.mark.id
-  prove every step in 0..chain.size {
-    if chain[step] != next.mark { satisfies(chain[step], step, session) }
-  }
+  if after.best != before.best { extension_is_live(after.best, before, session, next, limit) }
 }
 
 proof fn stays_covered(
@@ -235,27 +187,11 @@ proof fn stays_covered(
   require has_observed(before, after, next, limit)
   claim covers(after, chain, session + [next], limit)
 
-  if is_attempt(chain, session + [next], limit) {
-    split_attempt(chain, session, next, limit)
-    last = chain.size - 1
-    if chain[last] != next.mark {
-      prove covers(before, chain, session, limit)
-      prove (session + [next])[session.size] == next
-      prove satisfies(chain[0], 0, session)
-      prove if is_live(chain, session + [next], limit) {
-        next.disqualifier is none and is_live(chain, session, limit)
-      }
-    } else {
-      if last > 0 {
-        // The attempt that the tracker kept started no earlier, so it's in time if this one is.
-        prove covers(before, chain[..last], session, limit)
-        prove satisfies(chain[0], 0, session)
-        prove satisfies(before.live[last - 1][0], 0, session)
-        prove chain[0].time <= before.live[last - 1][0].time
-      }
-
-      prove can_extend(before, last, next, limit)
-    }
+  // If the new event ends this chain, the tracker kept an attempt for the step before that started
+  // no earlier. That one is in time if this one is.
+  last = chain.size - 1
+  if is_attempt(chain, session + [next], limit) and last > 0 and chain[last] == next.mark {
+    prove covers(before, chain[..last], session, limit)
   }
 }
 

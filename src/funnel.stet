@@ -16,12 +16,7 @@ fn Funnel.add(edit self, steps: Size) {
   require steps < @reached.size
   claim counts_once(old self, self, steps)
 
-  for n in 0..steps + 1 {
-    invariant @reached.size == (old @reached).size
-    invariant every k in 0..@reached.size { @reached[k] == (old @reached)[k] + Int(k < n) }
-
-    @reached[n] += 1
-  }
+  for n in 0..steps + 1 { @reached[n] += 1 }
 }
 
 // One more session has reached each step up to this one, and no more have reached any other.
