@@ -19,3 +19,29 @@
    depend on how the events were batched, or on when the query was run.
 5. What a command has acknowledged survives a crash, and a retry stores nothing twice.
 6. A damaged file is reported, and never turned into a wrong answer.
+
+## Other rules that a user would notice
+- Times are kept to the microsecond. A console's events with the same time keep the order they were
+  added in.
+- An event more than a day ahead of this machine's clock is refused, and so is a seal that's ahead of
+  it at all. Either would shut a console out until that time, and neither can be undone.
+- A seal covers only the consoles that the store already knows, and never moves a clock back. An
+  event at exactly the sealed time is still accepted.
+- A batch with the same lines as a stored one adds nothing. It's answered with "already stored", or
+  refused as too late once all its consoles have moved on. Batches that only overlap aren't
+  recognized, so send each line once. Blank lines are skipped.
+- Any event breaks a silence, even one that no pattern matches. Events between sessions count for
+  nothing. A start or an end event may satisfy a step too.
+- An event that disqualifies satisfies no step. A query is refused if that rules out a whole step.
+- A pattern compares JSON values, so 1 equals 1.0 but not "1". It can't name `time` or `console`.
+- Of the attempts that got equally far, the one that started last is shown, with the earliest event
+  for each of its steps.
+- The reason for a stop is the first thing after that attempt's last step: a disqualifying event
+  (even past the time limit), the next step coming too late, or else how the session finished.
+- A place's examples are its latest sessions. Shares are rounded down.
+- `sessions` prints the finished ones in the order they were saved, and then the pending ones.
+- A query can't be changed, only dropped and defined again. Dropping a missing one succeeds.
+- `init` refuses a folder that holds other files, and leaves an existing store and its segment size
+  as they are.
+- Commands that write take turns, and wait for readers. So an `add` whose input stays open, or an
+  `events` whose output isn't read, holds the others up.
