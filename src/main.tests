@@ -345,6 +345,30 @@ test "explain lists the indexes that a query merges" with scenarios {
   })
 }
 
+// The files that the first release wrote for `with_boots`. They're never made again.
+const first_store = embed "golden/first_store/"
+
+fn with_first_store(scene: fn()) {
+  with_machine(() => {
+    for (name, contents) in first_store { write_file("db/{name}", contents) }
+    scene()
+  })
+}
+
+test "a store from the first release carries on where it was" with scenarios {
+  with_first_store(() => {
+    expect howfar("check") == "ok\n"
+    expect howfar("sessions boot").lines().size == 2
+    expect howfar("add", lines("b", "kernel@2 off@3")) == "added 2 events\n"
+    expect howfar("run boot").starts_with("3 finished sessions, 0 pending\n")
+
+    _ = howfar("define fresh", boot_query)
+    for command in ["run", "sessions"] {
+      expect howfar("{command} boot") == howfar("{command} fresh")
+    }
+  })
+}
+
 // With a run after it, the store's files are a manifest, a log and four segments.
 test "a damaged file is reported, and never changes an answer" (position: u16, is_cut: Bool)
     with scenarios {
