@@ -8,25 +8,42 @@ const header_size = 12
 
 pub data Damaged { file: Text }
 
-pub fn append<T: Bytes<Anywhere>>(edit out: List<u8>, value: T) {
+type Header { size: Size, checksum: u32 }
+
+// Returns the block's checksum.
+pub fn append<T: Bytes<Anywhere>>(edit out: List<u8>, value: T) -> ignorable u32 {
   contents = bytes.encode(value)
+  checksum = crc.crc32c(0, contents)
   out.put_le64(u64(contents.size))
-  out.put_le32(crc.crc32c(0, contents))
+  out.put_le32(checksum)
   out.extend(contents)
+  checksum
 }
 
-// Reads the block at `at`, and moves `at` past it.
-pub fn read<T: Bytes<Anywhere> + Owned>(file: io.File, edit at: Size) -> T {
+fn read_header(file: io.File, at: Size) -> Header {
   header = file.read_exact(at, header_size) else fail damaged(file)
 
   // A damaged size mustn't be allocated.
   size = Size.of(header.load_le64(0)) else fail damaged(file)
   if size > file.size() - at - header_size { fail damaged(file) }
 
-  contents = file.read_exact(at + header_size, size) else fail damaged(file)
-  if crc.crc32c(0, contents) != header.load_le32(8) { fail damaged(file) }
+  Header { size, checksum: header.load_le32(8) }
+}
 
-  at += header_size + size
+// Moves `at` past the block that's there, and returns the checksum in its header.
+pub fn skip(file: io.File, edit at: Size) -> u32 {
+  header = read_header(file, at)
+  at += header_size + header.size
+  header.checksum
+}
+
+// Reads the block at `at`, and moves `at` past it.
+pub fn read<T: Bytes<Anywhere> + Owned>(file: io.File, edit at: Size) -> T {
+  header = read_header(file, at)
+  contents = file.read_exact(at + header_size, header.size) else fail damaged(file)
+  if crc.crc32c(0, contents) != header.checksum { fail damaged(file) }
+
+  at += header_size + header.size
   bytes.try_decode<T>(contents) else fail damaged(file)
 }
 

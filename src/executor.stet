@@ -1,11 +1,10 @@
 // Runs saved queries. A run scans only the events that have come since the last one, adds the
 // sessions that have finished to the query's log, and leaves the open ones in the manifest.
-import io
-import ./blocks
 import ./event { Name }
 import ./funnel { Tally }
 import ./plan { Plan }
 import ./query { Query }
+import ./session_log
 import ./sessions { Session }
 import ./store { Refused, SavedQuery, Store }
 
@@ -31,9 +30,7 @@ pub fn drop(edit store: Store, name: Name) -> Bool {
 // Brings a query up to date with the store's events and clocks.
 pub fn catch_up(edit store: Store, name: Name) {
   var saved = store.manifest.query(name)
-  log = io.open_to_write(store.path(saved.log_file), create: false)
-  if log.size() < saved.log_size { fail blocks.damaged(log) }
-  log.resize(saved.log_size)  // A run that didn't commit may have written more.
+  var log = session_log.open_to_append(store, saved)
 
   plan = Plan.new(saved.query)
   var finished = List<Session>()
@@ -42,38 +39,25 @@ pub fn catch_up(edit store: Store, name: Name) {
       saved.splitter.observe(saved.query, signal, edit finished)
     })
 
-    write_sessions(log, edit finished)
+    log.append(replace(edit finished, []))
   }
 
   for number, console in store.manifest.consoles {
     saved.splitter.pass_time(saved.query, number, console.clock, edit finished)
   }
 
-  write_sessions(log, edit finished)
+  log.append(replace(edit finished, []))
   log.sync()
 
   saved.next_id = store.manifest.event_count()
-  saved.log_size = log.size()
+  saved.log_size = log.size
+  saved.log_checksum = log.checksum
   store.manifest.queries[name] = saved
-}
-
-fn write_sessions(log: io.File, edit sessions: List<Session>) {
-  if sessions.is_empty() { return }
-
-  var block = List<u8>()
-  blocks.append(edit block, sessions)
-  log.add(block)
-  sessions.clear()
 }
 
 // Passes on the sessions as of the query's last run: the finished ones, and then the pending.
 pub fn each_session<E>(store: Store, saved: SavedQuery, handle: fn(Session) fails E) {
-  log = io.open(store.path(saved.log_file))
-  var at: Size = 0
-  while at < saved.log_size {
-    for session in blocks.read<List<Session>>(log, edit at) { handle(session) }
-  }
-
+  session_log.open_to_read(store, saved).each_session(handle)
   for session in saved.splitter.pending() { handle(session) }
 }
 

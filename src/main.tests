@@ -369,35 +369,104 @@ test "a store from the first release carries on where it was" with scenarios {
   })
 }
 
+const reading_commands: List<Text> = [
+  "check", "events", "run boot", "sessions boot", "explain boot",
+]
+
+// Brings "boot" up to date, and returns what each of the reading commands then prints.
+fn right_answers() -> List<Text> {
+  _ = howfar("run boot")
+  reading_commands.map(command => howfar(command))
+}
+
+// While the file has these contents, `check` has to report it, and every other command has to
+// either report it or give its right answer.
+fn expect_damage_noticed(path: Str, broken: [u8], answers: [Text]) {
+  whole = contents_of(path)
+  write_file(path, broken)
+
+  damaged = CommandResult { exit_code: 3, stderr: "howfar: {path} is damaged\n" }
+  expect run_command("db check") == damaged
+  for n, command in reading_commands {
+    // What's printed before the damage is met has to be right too.
+    answer = run_command("db {command}")
+    expect answer == CommandResult { stdout: answers[n] }
+      or (answer == CommandResult { ..damaged, stdout: answer.stdout }
+        and answers[n].starts_with(answer.stdout))
+  }
+
+  write_file(path, whole)
+}
+
+// The manifest counts as file 0.
+fn store_file(number: Int) -> Text {
+  if number == 0 { "db/manifest" } else { "db/{number.zero_pad(8)}.blocks" }
+}
+
+fn contents_of(path: Str) -> List<u8> { read_file_bytes(path) else panic("there's no {path}") }
+
+// Each of the file's blocks, with its header.
+fn blocks_of(path: Str) -> List<List<u8>> {
+  whole = contents_of(path)
+  var found = List<List<u8>>(), start = 0
+  while start < whole.size {
+    end = start + 12 + Int(whole.load_le64(start))
+    found.push(whole[start..end])
+    start = end
+  }
+
+  found
+}
+
 // With a run after it, the store's files are a manifest, a log and four segments.
 test "a damaged file is reported, and never changes an answer" (position: u16, is_cut: Bool)
     with scenarios {
   set_time_limit(120s)
   with_boots(() => {
-    commands = ["check", "events", "run boot", "sessions boot", "explain boot"]
-    _ = howfar("run boot")
-    answers = commands.map(command => CommandResult { stdout: howfar(command) })
-
-    paths = List.filled_by(6, n => if n == 0 { "db/manifest" } else { "db/{n.zero_pad(8)}.blocks" })
-    for path in paths {
-      whole = read_file_bytes(path) else panic("the store has no {path}")
-      var broken = copy whole
-      offset = Int(position) % whole.size
+    answers = right_answers()
+    for path in List.filled_by(6, n => store_file(n)) {
+      var broken = contents_of(path)
+      offset = Int(position) % broken.size
       if is_cut { broken.truncate(offset) } else { broken[offset] ^= 1 }
-      write_file(path, broken)
-
-      damaged = CommandResult { exit_code: 3, stderr: "howfar: {path} is damaged\n" }
-      expect run_command("db check") == damaged
-      for n, command in commands {
-        // What's printed before the damage is met has to be right too.
-        answer = run_command("db {command}")
-        expect answer == answers[n]
-          or (answer == CommandResult { ..damaged, stdout: answer.stdout }
-            and answers[n].stdout.starts_with(answer.stdout))
-      }
-
-      write_file(path, whole)
+      expect_damage_noticed(path, broken, answers)
     }
+  })
+}
+
+test "a log whose blocks are repeated, swapped or missing is reported" with scenarios {
+  with_store(() => {
+    _ = howfar("define boot", boot_query)
+    for boot in ["on@1 rom@2 kernel@3 login@4 off@5", "on@6 rom@7 kernel@8 login@9 off@10"] {
+      _ = howfar("add", lines("a", boot))
+      _ = howfar("run boot")
+    }
+
+    answers = right_answers()
+    [first, second] = blocks_of(store_file(1)) else panic("each run saves a block")
+    expect first.size == second.size
+    for broken in [first + first, second + second, second + first, first, []] {
+      expect_damage_noticed(store_file(1), broken, answers)
+    }
+  })
+}
+
+test "another query's log is reported" with scenarios {
+  with_store(() => {
+    _ = howfar("define boot", boot_query)
+    _ = howfar("define other", boot_query.replace("kernel", "disk"))
+    _ = howfar("add", lines("a", "on@10 rom@11 kernel@12 disk@13 login@14 off@15"))
+    _ = howfar("run other")
+
+    answers = right_answers()
+    expect contents_of(store_file(1)).size == contents_of(store_file(2)).size
+    expect_damage_noticed(store_file(1), contents_of(store_file(2)), answers)
+  })
+}
+
+test "a log from the first release is protected once its query has run" with scenarios {
+  with_first_store(() => {
+    answers = right_answers()
+    expect_damage_noticed(store_file(1), blocks_of(store_file(1)).reversed().join([]), answers)
   })
 }
 

@@ -38,6 +38,8 @@ pub data SavedQuery {
   log_size: Size = 0,  // Any bytes past this weren't committed.
   next_id: Size = 0,   // the first event that it hasn't seen
   splitter: Splitter = Splitter {},
+  // None until a run records it, which the first release's runs didn't.
+  log_checksum: u32? = none,
 }
 
 pub data Manifest {

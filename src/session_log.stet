@@ -1,0 +1,52 @@
+// A query's finished sessions, in a file that only grows. A block's own checksum can't tell that
+// it's in the wrong place, so the manifest keeps a checksum of all the blocks' checksums, in order.
+import crc
+import io
+import ./blocks
+import ./sessions { Session }
+import ./store { SavedQuery, Store }
+
+pub type SessionLog { file: io.File, pub readonly size: Size, pub readonly checksum: u32 }
+
+pub fn open_to_read(store: Store, saved: SavedQuery) -> SessionLog {
+  verified(io.open(store.path(saved.log_file)), saved)
+}
+
+pub fn open_to_append(store: Store, saved: SavedQuery) -> SessionLog {
+  log = verified(io.open_to_write(store.path(saved.log_file), create: false), saved)
+  log.file.resize(log.size)  // A run that didn't commit may have written more.
+  log
+}
+
+// This reads only the blocks' headers. It comes first so that no wrong session is ever printed.
+fn verified(take file: io.File, saved: SavedQuery) -> SessionLog {
+  var size: Size = 0, checksum: u32 = 0
+  while size < saved.log_size { checksum = chained(checksum, blocks.skip(file, edit size)) }
+
+  if size != saved.log_size or checksum != (saved.log_checksum else checksum) {
+    fail blocks.damaged(file)
+  }
+
+  SessionLog { file, size, checksum }
+}
+
+fn chained(earlier: u32, block: u32) -> u32 { crc.crc32c(earlier, block.le_bytes()) }
+
+pub fn SessionLog.append(edit self, sessions: List<Session>) {
+  if sessions.is_empty() { return }
+
+  var block = List<u8>()
+  checksum = blocks.append(edit block, sessions)
+  @file.write_at(@size, block)
+  @size += block.size
+  @checksum = chained(@checksum, checksum)
+}
+
+pub fn SessionLog.sync(self) { @file.sync() }
+
+pub fn SessionLog.each_session<E>(self, handle: fn(Session) fails E) {
+  var at: Size = 0
+  while at < @size {
+    for session in blocks.read<List<Session>>(@file, edit at) { handle(session) }
+  }
+}
