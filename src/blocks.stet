@@ -37,9 +37,12 @@ pub fn skip(file: io.File, edit at: Size) -> u32 {
   header.checksum
 }
 
-// Reads the block at `at`, and moves `at` past it.
-pub fn read<T: Bytes<Anywhere> + Owned>(file: io.File, edit at: Size) -> T {
+// Reads the block at `at`, and moves `at` past it. Another block in its place would pass its own
+// checksum, so whatever refers to a block also says which checksum is `expected`.
+pub fn read<T: Bytes<Anywhere> + Owned>(file: io.File, edit at: Size, expected: u32? = none) -> T {
   header = read_header(file, at)
+  if expected is some(checksum) and checksum != header.checksum { fail damaged(file) }
+
   contents = file.read_exact(at + header_size, header.size) else fail damaged(file)
   if crc.crc32c(0, contents) != header.checksum { fail damaged(file) }
 
@@ -47,9 +50,9 @@ pub fn read<T: Bytes<Anywhere> + Owned>(file: io.File, edit at: Size) -> T {
   bytes.try_decode<T>(contents) else fail damaged(file)
 }
 
-pub fn read_at<T: Bytes<Anywhere> + Owned>(file: io.File, start: Size) -> T {
+pub fn read_at<T: Bytes<Anywhere> + Owned>(file: io.File, start: Size, expected: u32?) -> T {
   var at = start
-  read<T>(file, edit at)
+  read<T>(file, edit at, expected)
 }
 
 pub fn damaged(file: io.File) -> Damaged { Damaged { file: "{file.name}" } }

@@ -433,6 +433,36 @@ test "a damaged file is reported, and never changes an answer" (position: u16, i
   })
 }
 
+test "any block that's written over another is reported" with scenarios {
+  set_time_limit(120s)
+  path = store_file(each(0..6))
+  with_boots(() => {
+    answers = right_answers()
+    all_blocks = List.filled_by(6, n => blocks_of(store_file(n))).join([])
+    own = blocks_of(path)
+    for place, block in own {
+      for other in all_blocks {
+        // The manifest has no blocks after it that a change of size would break.
+        if other == block or (other.size != block.size and own.size > 1) { continue }
+
+        var broken = copy own
+        broken[place] = other
+        expect_damage_noticed(path, broken.join([]), answers)
+      }
+    }
+  })
+}
+
+test "a segment of another store is reported" with scenarios {
+  with_store(() => {
+    _ = howfar("define boot", boot_query)
+    _ = howfar("add", lines("a", "on@1 rom@2"))
+    _ = run_command("twin init")
+    _ = run_command("twin add", input: lines("a", "on@1 rom@50"))
+    expect_damage_noticed(store_file(2), contents_of("twin/00000001.blocks"), right_answers())
+  })
+}
+
 test "a log whose blocks are repeated, swapped or missing is reported" with scenarios {
   with_store(() => {
     _ = howfar("define boot", boot_query)

@@ -2,6 +2,8 @@
 // - an index for each kind of event, which holds those events whole, in the order of their ids
 // - a timeline, with just the console, time and kind of every event
 // - a directory, which says where the others are
+// The directory has the others' checksums, and the manifest has the directory's. Those are none for
+// a segment that the first release wrote.
 import bytes { Bytes }
 import io
 import ./blocks
@@ -14,7 +16,14 @@ pub data Row { console: Size, time: Moment, kind: Name, fields: Text }
 pub fn Row.weight(self) -> Size { 24 + @fields.size }
 
 // What the manifest knows of a segment.
-pub data Summary { file: Size, first_id: Size, count: Size, weight: Size, directory_at: Size }
+pub data Summary {
+  file: Size,
+  first_id: Size,
+  count: Size,
+  weight: Size,
+  directory_at: Size,
+  directory_checksum: u32? = none,
+}
 
 pub fn Summary.end_id(self) -> Size { @first_id + @count }
 
@@ -28,8 +37,14 @@ pub data Index {
 // `kinds` are positions in the directory's list.
 pub data Timeline { consoles: List<Size> = [], times: List<Moment> = [], kinds: List<Size> = [] }
 
-pub data Listing { kind: Name, count: Size, at: Size }
-data Directory { first_id: Size, indexes: List<Listing>, timeline_at: Size }
+pub data Listing { kind: Name, count: Size, at: Size, checksum: u32? = none }
+
+data Directory {
+  first_id: Size,
+  indexes: List<Listing>,
+  timeline_at: Size,
+  timeline_checksum: u32? = none,
+}
 
 Index is Bytes
 Timeline is Bytes
@@ -55,26 +70,29 @@ pub fn encode(rows: [Row], file: Size, first_id: Size) -> (List<u8>, Summary) {
 
   var out = List<u8>(), listings = List<Listing>()
   for kind, position in kinds {
-    listings.push(Listing { kind, count: indexes[position].ids.size, at: out.size })
-    blocks.append(edit out, indexes[position])
+    at = out.size
+    checksum = blocks.append(edit out, indexes[position])
+    listings.push(Listing { kind, count: indexes[position].ids.size, at, checksum })
   }
 
-  directory = Directory { first_id, indexes: listings, timeline_at: out.size }
-  blocks.append(edit out, timeline)
+  timeline_at = out.size
+  timeline_checksum = blocks.append(edit out, timeline)
+
+  directory = Directory { first_id, indexes: listings, timeline_at, timeline_checksum }
+  directory_at = out.size
+  directory_checksum = blocks.append(edit out, directory)
 
   weight = rows.sum(row => row.weight())
-  summary = Summary { file, first_id, count: rows.size, weight, directory_at: out.size }
-  blocks.append(edit out, directory)
-  (out, summary)
+  (out, Summary { file, first_id, count: rows.size, weight, directory_at, directory_checksum })
 }
 
 pub type Segment { file: io.File, directory: Directory, pub readonly summary: Summary }
 
 pub fn Segment.open(path: Path, summary: Summary) -> Segment {
   file = io.open(path)
-  directory = blocks.read_at<Directory>(file, summary.directory_at)
+  directory = blocks.read_at<Directory>(file, summary.directory_at, summary.directory_checksum)
 
-  // Its checksums would pass if it were another segment under this one's name.
+  // Without the directory's checksum, only this tells it from another of the store's segments.
   count = directory.indexes.sum(listing => listing.count)
   if directory.first_id != summary.first_id or count != summary.count { fail blocks.damaged(file) }
 
@@ -83,10 +101,12 @@ pub fn Segment.open(path: Path, summary: Summary) -> Segment {
 
 pub fn Segment.listings(self) -> [Listing] { @directory.indexes }
 
-pub fn Segment.index(self, listing: Listing) -> Index { blocks.read_at<Index>(@file, listing.at) }
+pub fn Segment.index(self, listing: Listing) -> Index {
+  blocks.read_at<Index>(@file, listing.at, listing.checksum)
+}
 
 pub fn Segment.timeline(self) -> Timeline {
-  blocks.read_at<Timeline>(@file, @directory.timeline_at)
+  blocks.read_at<Timeline>(@file, @directory.timeline_at, @directory.timeline_checksum)
 }
 
 // Reads all of its events, in order.

@@ -130,7 +130,7 @@ pub fn change<R: Owned, E>(folder: Path, work: fn(edit Store) -> R fails E) -> R
 }
 
 fn read_manifest(folder: Path) -> Manifest {
-  blocks.read_at<Manifest>(io.open("{folder}/manifest"), 0)
+  blocks.read_at<Manifest>(io.open("{folder}/manifest"), 0, expected: none)
 }
 
 fn save_manifest(folder: Path, manifest: Manifest) {
