@@ -316,6 +316,15 @@ test "examples show each chain, and what came after it" with scenarios {
   })
 }
 
+test "an example's events are in order when its end event is a step too" with scenarios {
+  with_store(() => {
+    _ = howfar("define boot", boot_query.replace("off", "login"))
+    _ = howfar("add", lines("a", "on@0 rom@1 kernel@2 disk@3 login@4"))
+    expected = ["    +3.000s  last heard   disk", "    +4.000s  step 3, end  login"]
+    expect howfar("run boot").lines().last_items(2) == expected
+  })
+}
+
 test "a place names the consoles that stop there most" with scenarios {
   with_store(() => {
     _ = howfar("define boot", boot_query)

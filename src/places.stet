@@ -10,7 +10,7 @@ import ./store { Manifest, Span, Store }
 
 const max_consoles_named = 5
 
-// The ids of the events that an example shows, in order, each with the parts that it played.
+// The ids of the events that an example shows, each with the parts that it played.
 type Story = Map<Size, List<Text>>
 
 // The places are in the order of the steps, with the commonest first at each, and pending last.
@@ -78,11 +78,11 @@ fn busiest_consoles(manifest: Manifest, group: Group) -> Text {
 
 fn example(manifest: Manifest, session: Session, told: Story, events: Map<Size, Row>) -> Text {
   var rows = List<List<Text>>()
-  for id, roles in told {
+  for id in told.keys().sorted() {
     row = events[id]
     rows.push([
       offset(row.time - session.first.time),
-      roles.join(", "),
+      told[id].join(", "),
       safe("{row.kind} {row.fields}"),
     ])
   }
