@@ -6,6 +6,7 @@ import server/scenarios {
 }
 import ./helpers { at, howfar, line, lines, refusal }
 import ./model
+import ./model_report
 
 fn with_machine(scene: fn()) { scenarios.run(main, autostart: false, scene) }
 
@@ -220,8 +221,15 @@ test "every run matches the model, however the events arrive" (seed: u64) with s
         console: Text = ["x", "y"][rng.below(2)]
         clocks.get_or_insert(console, 0) += [0, 0, 1, 1, 1, 2, 3, 5][rng.below(8)]
         kind = model.kinds[rng.below(model.kinds.size)]
-        event = model.Sample { console, second: clocks[console], kind, n: rng.below(2) }
-        batch.add(event.line(events.size))
+        event = model.Sample {
+          serial: events.size,
+          console,
+          second: clocks[console],
+          kind,
+          n: rng.below(2),
+        }
+
+        batch.add(event.line())
         events.push(event)
       }
 
@@ -234,33 +242,20 @@ test "every run matches the model, however the events arrive" (seed: u64) with s
 
       if round < 4 and rng.below(3) == 0 { continue }
 
-      var expected = List<export.Record>()
+      var expected = List<model.Boot>()
       for name, clock in clocks {
         expected.append(model.sessions(question, events.filter(e => e.console == name), clock))
       }
 
-      expect_counts(howfar("run q"), expected, question.steps.size)
+      examples = [0, 1, 2, 1000][rng.below(4)]
+      expect howfar("run q --examples {examples}")
+        == model_report.text(question, expected, examples)
       printed = howfar("sessions q").lines().map(text => "{text}")
-      expect printed.sorted() == expected.map(record => json.encode(record)).sorted()
+      expect printed.sorted() == expected.map(boot => json.encode(boot.record)).sorted()
       expect printed.first_items(finished.size) == finished
       finished = printed.filter(text => not text.contains("pending"))
     }
   })
-}
-
-// Compares the numbers in a report's table with these sessions.
-fn expect_counts(printed: Str, sessions: [export.Record], step_count: Int) {
-  finished = sessions.filter(session => session.outcome != "pending")
-  pending = sessions.filter(session => session.outcome == "pending")
-  for n in 0..=step_count {
-    [reached, _, stopped, waiting] =
-      printed.lines()[3 + n].words().list().last_items(4) else panic("a row is too short")
-    expect reached == "{finished.count(session => session.steps.size >= n)}"
-    expect waiting == "{pending.count(session => session.steps.size == n)}"
-    if n < step_count {
-      expect stopped == "{finished.count(session => session.steps.size == n)}"
-    }
-  }
 }
 
 test "examples show each chain, and what came after it" with scenarios {

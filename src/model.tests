@@ -5,7 +5,8 @@ import random
 import ./export { Record }
 import ./helpers { line }
 
-pub data Sample { console: Text, second: Int, kind: Text, n: Int }
+// `serial` counts all the events so far, which also keeps two batches from having the same lines.
+pub data Sample { serial: Int, console: Text, second: Int, kind: Text, n: Int }
 pub data Want { kind: Text, n: Int? }
 
 pub data Question {
@@ -17,9 +18,12 @@ pub data Question {
   disqualify: List<Want>,
 }
 
-// `serial` keeps two batches from having the same lines.
-pub fn Sample.line(self, serial: Int) -> Text {
-  line(@console, @second, @kind, json.object().put("serial", serial).put("n", @n).finish())
+pub fn Sample.fields(self) -> Text { json.object().put("serial", @serial).put("n", @n).finish() }
+
+pub fn Sample.line(self) -> Text { line(@console, @second, @kind, @fields()) }
+
+pub fn Want.label(self) -> Text {
+  if @n is some(n) { "{@kind} n={n}" } else { @kind }
 }
 
 fn Want.json(self) -> Text {
@@ -88,59 +92,88 @@ fn chains(question: Question, session: [Sample], chain: [Int]) -> List<List<Int>
   found
 }
 
-// `ending` is how and when the session finished.
-fn record(question: Question, session: [Sample], ending: (Str, Int)?) -> Record {
+// A session: what `sessions` prints of it, and the events that an example shows, with their roles.
+pub data Boot { record: Record, first: Sample, shown: List<(Sample, List<Text>)> }
+
+// The session is `events[..size]`, and `ending` is how it finished, or "pending".
+fn boot(question: Question, events: [Sample], size: Int, ending: Str) -> Boot {
+  session = events[..size]
   chain = chains(question, session, []).sorted_by(c => (-c.size, -(c.first() else 0)))[0]
+  next_step = question.steps.get(chain.size)
+  obstacle = session[(chain.last() else -1) + 1..].first_where(
+    event => any_fits(question.disqualify, event) or (next_step is some(step) and step.fits(event))
+  )
+  disqualifier =
+    question.disqualify.first_where(want => obstacle is some(event) and want.fits(event))
+  closing = events[if ending == "restarted" { size } else { size - 1 }]
+  last_heard = session.get(if ending == "ended" { size - 2 } else { size - 1 })
+
+  var shown = List<(Sample, List<Text>)>()
+  for at, event in events.first_items(size + 1) {
+    var roles = List<Text>()
+    if chain.find(at) is some(step) { roles.push("step {step + 1}") }
+    if event == obstacle {
+      roles.push(if disqualifier is none { "too late" } else { "disqualifies" })
+    }
+
+    if event == last_heard { roles.push("last heard") }
+    if event == closing and ending == "restarted" { roles.push("restart") }
+    if event == closing and ending == "ended" { roles.push("end") }
+    if not roles.is_empty() { shown.push((event, roles)) }
+  }
+
   base = Record {
     console: session[0].console,
     began: Moment.from_seconds(session[0].second),
     steps: chain.map(at => Moment.from_seconds(session[at].second)),
-    outcome: "pending",
+    outcome: ending,
   }
 
-  (how, second) = ending else return base
-  next_step = question.steps.get(chain.size) else return Record { ..base, outcome: "complete" }
-
-  for event in session[(chain.last() else -1) + 1..] {
-    stopped = Moment.from_seconds(event.second)
-    if question.disqualify.first_where(want => want.fits(event)) is some(want) {
-      label = if want.n is some(n) { "{want.kind} n={n}" } else { want.kind }
-      return Record { ..base, outcome: "disqualified", disqualified_by: label, stopped }
+  record = if ending == "pending" {
+    base
+  } else if next_step is none {
+    Record { ..base, outcome: "complete" }
+  } else if obstacle is some(event) {
+    Record {
+      ..base,
+      outcome: if disqualifier is none { "late" } else { "disqualified" },
+      disqualified_by: disqualifier.map(want => want.label()),
+      stopped: Moment.from_seconds(event.second),
     }
-
-    if next_step.fits(event) { return Record { ..base, outcome: "late", stopped } }
+  } else {
+    Record { ..base, stopped: Moment.from_seconds(closing.second) }
   }
 
-  Record { ..base, outcome: how, stopped: Moment.from_seconds(second) }
+  Boot { record, first: session[0], shown }
 }
 
 // The sessions of one console, which has no more events before `clock`.
-pub fn sessions(question: Question, events: [Sample], clock: Int) -> List<Record> {
-  var records = List<Record>(), first = 0
+pub fn sessions(question: Question, events: [Sample], clock: Int) -> List<Boot> {
+  var boots = List<Boot>(), first = 0
   while first < events.size {
     if not question.start.is_empty() and not any_fits(question.start, events[first]) {
       first += 1
       continue
     }
 
-    var last = first, ending: (Str, Int)? = none
+    var last = first, ending = "pending"
     loop {
       silence = (events.get(last + 1)?.second else clock) - events[last].second
       if any_fits(question.end, events[last]) {
-        ending = ("ended", events[last].second)
+        ending = "ended"
       } else if question.idle is some(idle) and silence > idle {
-        ending = ("idle", events[last].second)
+        ending = "idle"
       } else if events.get(last + 1) is some(next) and any_fits(question.start, next) {
-        ending = ("restarted", next.second)
+        ending = "restarted"
       }
 
-      if ending is not none or last + 1 == events.size { break }
+      if ending != "pending" or last + 1 == events.size { break }
       last += 1
     }
 
-    records.push(record(question, events[first..last + 1], ending))
+    boots.push(boot(question, events[first..], last + 1 - first, ending))
     first = last + 1
   }
 
-  records
+  boots
 }

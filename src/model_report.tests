@@ -1,0 +1,85 @@
+// The whole report that `run` should print, worked out from the model's sessions.
+import time
+import unicode
+import ./model { Boot, Question }
+
+pub fn text(question: Question, boots: [Boot], max_examples: Int) -> Text {
+  var out = counts(question, boots)
+  places = boots
+    .group_by(boot => heading(question, boot))
+    .values()
+    .sorted_by(
+      group => (is_pending(group[0]), steps(group[0]), -group.size, heading(question, group[0]))
+    )
+  for group in places {
+    out.add("\n{heading(question, group[0])}: {group.size.with_noun("session", "sessions")}\n")
+    out.add("  on {consoles(group)}\n")
+    newest_first = group.sorted_by(boot => (boot.record.began, boot.first.serial)).reversed()
+    for boot in newest_first.first_items(max_examples) { out.add(example(boot)) }
+  }
+
+  out
+}
+
+fn is_pending(boot: Boot) -> Bool { boot.record.outcome == "pending" }
+fn steps(boot: Boot) -> Int { boot.record.steps.size }
+
+fn step_title(question: Question, n: Int) -> Text {
+  if n == 0 { "0 (session began)" } else { "{n} {question.steps[n - 1].label()}" }
+}
+
+fn counts(question: Question, boots: [Boot]) -> Text {
+  finished = boots.filter(boot => not is_pending(boot))
+  pending = boots.filter(is_pending)
+  var rows: List<List<Text>> = [["step", "reached", "share", "stopped", "pending"]]
+  for n in 0..=question.steps.size {
+    reached = finished.count(boot => steps(boot) >= n)
+    share = (reached * 1000).checked_div(finished.size)
+    rows.push([
+      step_title(question, n),
+      "{reached}",
+      if share is some(tenths) { "{(F64(tenths) / 10.0).to_fixed(1)}%" } else { "-" },
+      if n == question.steps.size { "-" } else { "{finished.count(boot => steps(boot) == n)}" },
+      "{pending.count(boot => steps(boot) == n)}",
+    ])
+  }
+
+  total = finished.size.with_noun("finished session", "finished sessions")
+  "{total}, {pending.size} pending\n\n"
+    + unicode.format_table(rows, [:left, :right, :right, :right, :right])
+}
+
+fn heading(question: Question, boot: Boot) -> Text {
+  step = step_title(question, steps(boot))
+  reason = match boot.record.outcome {
+    "complete" => return "Reached every step"
+    "pending" => return "Pending at step {step}"
+    "disqualified" => "disqualified by {boot.record.disqualified_by else panic("no pattern")}"
+    "late" => "the next came after {time.format_duration(1s * question.within)}"
+    "idle" => "then went silent"
+    else => "then {boot.record.outcome}"
+  }
+
+  "Stopped at step {step}, {reason}"
+}
+
+fn consoles(group: [Boot]) -> Text {
+  busiest_first = group
+    .group_by(boot => boot.first.console)
+    .values()
+    .sorted_by(boots => (-boots.size, boots[0].first.console[..]))
+    .map(boots => "{boots[0].first.console} ({boots.size})")
+  named = busiest_first.first_items(5).join(", ")
+  if busiest_first.size > 5 { "{named} and {busiest_first.size - 5} more" } else { named }
+}
+
+fn example(boot: Boot) -> Text {
+  var rows = List<List<Text>>()
+  for (event, roles) in boot.shown {
+    seconds = F64(event.second - boot.first.second)
+    rows.push(["+{seconds.to_fixed(3)}s", roles.join(", "), "{event.kind} {event.fields()}"])
+  }
+
+  "  {boot.first.console}, began {time.format(boot.record.began)}\n"
+    + unicode.format_table(rows, [:right]).lines().map(row => "    {row}\n").join("")
+}
