@@ -1,12 +1,10 @@
 // These tests run the real main on a simulated machine.
-import random
 import server/scenarios {
   CommandResult, check_all_or_nothing, check_concurrent, read_file, read_file_bytes, run_command,
   write_file,
 }
+import ./bench { Bench }
 import ./helpers { at, howfar, line, lines, refusal }
-import ./model
-import ./model_report
 
 fn with_machine(scene: fn()) { scenarios.run(main, autostart: false, scene) }
 
@@ -205,56 +203,14 @@ test "sessions are printed as JSON Lines" with scenarios {
   })
 }
 
-// Batches, seals and runs come in a random order. A finished session's line is never printed in any
-// other way, and each run agrees with a model that starts from nothing.
+// Batches, seals, and the definitions, runs and drops of several queries come in a random order.
+// Each run has to agree with a model that starts from nothing.
 test "every run matches the model, however the events arrive" (seed: u64) with scenarios {
   set_time_limit(120s)
-  var rng = random.new(seed)
-  question = model.random_question(edit rng)
-  var events = List<model.Sample>(), clocks = Map<Text, Int>(), finished = List<Text>()
   with_machine(() => {
-    _ = howfar("init --segment-size {1 + rng.below(1500)}")
-    _ = howfar("define q", question.json())
-    for round in 0..5 {
-      var batch = ""
-      for _ in 0..rng.below(30) {
-        console: Text = ["x", "y"][rng.below(2)]
-        clocks.get_or_insert(console, 0) += [0, 0, 1, 1, 1, 2, 3, 5][rng.below(8)]
-        kind = model.kinds[rng.below(model.kinds.size)]
-        event = model.Sample {
-          serial: events.size,
-          console,
-          second: clocks[console],
-          kind,
-          n: rng.below(2),
-        }
-
-        batch.add(event.line())
-        events.push(event)
-      }
-
-      _ = howfar("add", batch)
-      if rng.below(3) == 0 {
-        until = (clocks.values().min() else 0) + rng.below(9)
-        _ = howfar("seal {at(until)}")
-        for name in clocks.keys() { clocks[name] = max(clocks[name], until) }
-      }
-
-      if round < 4 and rng.below(3) == 0 { continue }
-
-      var expected = List<model.Boot>()
-      for name, clock in clocks {
-        expected.append(model.sessions(question, events.filter(e => e.console == name), clock))
-      }
-
-      examples = [0, 1, 2, 1000][rng.below(4)]
-      expect howfar("run q --examples {examples}")
-        == model_report.text(question, expected, examples)
-      printed = howfar("sessions q").lines().map(text => "{text}")
-      expect printed.sorted() == expected.map(boot => json.encode(boot.record)).sorted()
-      expect printed.first_items(finished.size) == finished
-      finished = printed.filter(text => not text.contains("pending"))
-    }
+    var bench = Bench.new(seed)
+    for _ in 0..24 { bench.act() }
+    bench.finish()
   })
 }
 

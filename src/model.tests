@@ -2,25 +2,27 @@
 // uses none of the program's logic.
 import json
 import random
+import ./event { Event }
 import ./export { Record }
-import ./helpers { line }
 
 // `serial` counts all the events so far, which also keeps two batches from having the same lines.
-pub data Sample { serial: Int, console: Text, second: Int, kind: Text, n: Int }
+pub data Sample { serial: Int, console: Text, time: Moment, kind: Text, n: Int }
 pub data Want { kind: Text, n: Int? }
 
 pub data Question {
   start: List<Want>,
   end: List<Want>,
-  idle: Int?,
+  idle: Duration?,
   steps: List<Want>,
-  within: Int,
+  within: Duration,
   disqualify: List<Want>,
 }
 
 pub fn Sample.fields(self) -> Text { json.object().put("serial", @serial).put("n", @n).finish() }
 
-pub fn Sample.line(self) -> Text { line(@console, @second, @kind, @fields()) }
+pub fn Sample.line(self) -> Text {
+  Event { time: @time, console: @console, kind: @kind, fields: @fields() }.json() + "\n"
+}
 
 pub fn Want.label(self) -> Text {
   if @n is some(n) { "{@kind} n={n}" } else { @kind }
@@ -35,12 +37,12 @@ fn list_json(wants: [Want]) -> Text { "[" + wants.map(want => want.json()).join(
 
 pub fn Question.json(self) -> Text {
   var session = json.object().raw("start", list_json(@start)).raw("end", list_json(@end))
-  if @idle is some(seconds) { session = session.text("idle", "{seconds}s") }
+  if @idle is some(idle) { session = session.text("idle", "{idle.micros()}us") }
   json
     .object()
     .object("session", session)
     .raw("steps", list_json(@steps))
-    .text("within", "{@within}s")
+    .text("within", "{@within.micros()}us")
     .raw("disqualify", list_json(@disqualify))
     .finish()
 }
@@ -55,17 +57,18 @@ fn random_wants(edit rng: random.Rng, count: Int, choices: [Str]) -> List<Want> 
   })
 }
 
-pub fn random_question(edit rng: random.Rng) -> Question {
+// Its time limits are a few ticks long.
+pub fn random_question(edit rng: random.Rng, tick: Duration) -> Question {
   var question = Question {
     start: random_wants(edit rng, rng.below(3), ["c", "c", "a"]),
     end: random_wants(edit rng, rng.below(2), ["d", "d", "b", "c"]),
-    idle: if rng.below(2) == 0 { none } else { 2 + rng.below(5) },
+    idle: if rng.below(2) == 0 { none } else { tick * rng.below(7) },
     steps: random_wants(edit rng, 1 + rng.below(4), ["a", "b"]),
-    within: rng.below(9),
+    within: tick * rng.below(9),
     disqualify: random_wants(edit rng, rng.below(3), ["e", "e", "d"]),
   }
 
-  if question.start.is_empty() and question.end.is_empty() { question.idle = 3 }
+  if question.start.is_empty() and question.end.is_empty() { question.idle = tick * 3 }
 
   // This disqualifies some of a step's events. A query that disqualifies all of them is refused.
   overlap = Want { kind: "b", n: 0 }
@@ -83,7 +86,7 @@ fn chains(question: Question, session: [Sample], chain: [Int]) -> List<List<Int>
   for next in (chain.last() else -1) + 1..session.size {
     first = chain.first() else next
     if step.fits(session[next])
-        and session[next].second - session[first].second <= question.within
+        and session[next].time - session[first].time <= question.within
         and not session[first..next + 1].any(event => any_fits(question.disqualify, event)) {
       found.append(chains(question, session, chain + [next]))
     }
@@ -124,8 +127,8 @@ fn boot(question: Question, events: [Sample], size: Int, ending: Str) -> Boot {
 
   base = Record {
     console: session[0].console,
-    began: Moment.from_seconds(session[0].second),
-    steps: chain.map(at => Moment.from_seconds(session[at].second)),
+    began: session[0].time,
+    steps: chain.map(at => session[at].time),
     outcome: ending,
   }
 
@@ -138,17 +141,17 @@ fn boot(question: Question, events: [Sample], size: Int, ending: Str) -> Boot {
       ..base,
       outcome: if disqualifier is none { "late" } else { "disqualified" },
       disqualified_by: disqualifier.map(want => want.label()),
-      stopped: Moment.from_seconds(event.second),
+      stopped: event.time,
     }
   } else {
-    Record { ..base, stopped: Moment.from_seconds(closing.second) }
+    Record { ..base, stopped: closing.time }
   }
 
   Boot { record, first: session[0], shown }
 }
 
 // The sessions of one console, which has no more events before `clock`.
-pub fn sessions(question: Question, events: [Sample], clock: Int) -> List<Boot> {
+pub fn sessions(question: Question, events: [Sample], clock: Moment) -> List<Boot> {
   var boots = List<Boot>(), first = 0
   while first < events.size {
     if not question.start.is_empty() and not any_fits(question.start, events[first]) {
@@ -158,7 +161,7 @@ pub fn sessions(question: Question, events: [Sample], clock: Int) -> List<Boot> 
 
     var last = first, ending = "pending"
     loop {
-      silence = (events.get(last + 1)?.second else clock) - events[last].second
+      silence = (events.get(last + 1)?.time else clock) - events[last].time
       if any_fits(question.end, events[last]) {
         ending = "ended"
       } else if question.idle is some(idle) and silence > idle {

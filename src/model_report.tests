@@ -55,7 +55,7 @@ fn heading(question: Question, boot: Boot) -> Text {
     "complete" => return "Reached every step"
     "pending" => return "Pending at step {step}"
     "disqualified" => "disqualified by {boot.record.disqualified_by else panic("no pattern")}"
-    "late" => "the next came after {time.format_duration(1s * question.within)}"
+    "late" => "the next came after {time.format_duration(question.within)}"
     "idle" => "then went silent"
     else => "then {boot.record.outcome}"
   }
@@ -76,7 +76,7 @@ fn consoles(group: [Boot]) -> Text {
 fn example(boot: Boot) -> Text {
   var rows = List<List<Text>>()
   for (event, roles) in boot.shown {
-    seconds = F64(event.second - boot.first.second)
+    seconds = F64((event.time - boot.first.time).micros() / 1000) / 1000.0
     rows.push(["+{seconds.to_fixed(3)}s", roles.join(", "), "{event.kind} {event.fields()}"])
   }
 

@@ -1,0 +1,130 @@
+// A bench that gives a store random commands, and checks each answer against the model.
+import json
+import random
+import time
+import ./helpers { howfar, refusal }
+import ./model { Question, Sample }
+import ./model_report
+
+// A query in the store, and the lines that `sessions` printed after its last run.
+type Defined { question: Question, printed: List<Text> = [] }
+
+pub type Bench {
+  rng: random.Rng,
+  tick: Duration,  // Gaps and limits are multiples of this, so that they often meet exactly.
+  consoles: List<Text>,
+  events: List<Sample> = [],
+  clocks: Map<Text, Moment> = Map(),
+  queries: Map<Text, Defined> = Map(),
+}
+
+// Makes its store too.
+pub fn Bench.new(seed: u64) -> Bench {
+  var rng = random.new(seed)
+  _ = howfar("init --segment-size {1 + rng.below(1500)}")
+  tick = [1us, 333us, 250ms, 1s][rng.below(4)]
+  consoles = List.filled_by([1, 2, 2, 3, 7][rng.below(5)], n => "rack-{n}")
+  Bench { rng, tick, consoles }
+}
+
+pub fn Bench.act(edit self) {
+  name: Text = ["p", "q", "r"][@rng.below(3)]
+  match @rng.below(16) {
+    0..=4 => @add()
+    5 | 6 => @seal()
+    7 => @add_too_late()
+    _ if not @queries.has(name) => @define(name)
+    8 => @drop(name)
+    else => @run(name)
+  }
+}
+
+pub fn Bench.finish(edit self) {
+  @define("last")
+  for name in @queries.keys() { @run(name) }
+  expect howfar("events") == @events.map(event => event.line()).join("")
+  expect howfar("check") == "ok\n"
+}
+
+// Some are a microsecond over or under a whole number of ticks.
+fn Bench.random_gap(edit self) -> Duration {
+  ticks = [0, 0, 1, 1, 1, 2, 3, 5][@rng.below(8)]
+  max(@tick * ticks + 1us * [-1, 0, 0, 0, 0, 1][@rng.below(6)], 0s)
+}
+
+fn Bench.add(edit self) {
+  var batch = ""
+  for _ in 0..@rng.below(25) {
+    console = copy @consoles[@rng.below(@consoles.size)]
+
+    // A new console lags behind the others, and its times begin just before 1970.
+    moment = (@clocks.get(console) else Moment.epoch() - @tick * 10) + @random_gap()
+    kind = model.kinds[@rng.below(model.kinds.size)]
+    event = Sample { serial: @events.size, console, time: moment, kind, n: @rng.below(2) }
+    batch.add(event.line())
+    @events.push(event)
+    @clocks[console] = moment
+  }
+
+  _ = howfar("add", batch)
+}
+
+// The second batch's first line would move a clock if it were kept.
+fn Bench.add_too_late(self) {
+  last = @events.last() else return
+  clock = @clocks[last.console]
+  late = Sample { ..last, serial: -1, time: clock - 1us }
+  for batch in [late.line(), Sample { ..late, time: clock + @tick * 9 }.line() + late.line()] {
+    expect refusal("add", batch).contains("too late")
+  }
+}
+
+// Seals some consoles, or all of them, at a time that others may have passed.
+fn Bench.seal(edit self) {
+  if @clocks.is_empty() { return }
+
+  until = @clocks.values()[@rng.below(@clocks.size)] + @random_gap() + @random_gap()
+  named = @clocks.keys().filter(_ => @rng.below(3) == 0)
+  _ = howfar("seal {time.format(until)}" + named.map(name => " --console {name}").join(""))
+  for name in @clocks.keys() {
+    if named.is_empty() or named.has(name) { @clocks[name] = max(@clocks[name], until) }
+  }
+}
+
+fn Bench.define(edit self, name: Str) {
+  question = model.random_question(edit @rng, @tick)
+  _ = howfar("define {name}", question.json())
+  @queries[name] = Defined { question }
+}
+
+fn Bench.drop(edit self, name: Str) {
+  expect howfar("drop {name}") == ""
+  @queries.swap_remove(name)
+}
+
+fn Bench.run(edit self, name: Str) {
+  edit defined = @queries[name]
+
+  // Nothing but its own runs changes a query's sessions.
+  expect sessions(name) == defined.printed
+
+  var boots = List<model.Boot>()
+  for console, clock in @clocks {
+    own_events = @events.filter(event => event.console == console)
+    boots.append(model.sessions(defined.question, own_events, clock))
+  }
+
+  examples = [0, 1, 2, 1000][@rng.below(4)]
+  expect howfar("run {name} --examples {examples}")
+    == model_report.text(defined.question, boots, examples)
+
+  printed = sessions(name)
+  expect printed.sorted() == boots.map(boot => json.encode(boot.record)).sorted()
+
+  // A finished session keeps its line, and its place among the others.
+  finished = defined.printed.filter(text => not text.contains("pending"))
+  expect printed.first_items(finished.size) == finished
+  defined.printed = printed
+}
+
+fn sessions(name: Str) -> List<Text> { howfar("sessions {name}").lines().map(text => "{text}") }
