@@ -8,6 +8,8 @@ import bytes { Bytes }
 // console is also the order of their times.
 pub data Mark { id: Size, time: Moment }
 
+pub fn Mark.is_after(self, other: Mark) -> Bool { @id > other.id and @time >= other.time }
+
 // An event, and what it means to a query's steps.
 pub data Sighting {
   mark: Mark,

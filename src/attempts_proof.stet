@@ -2,35 +2,58 @@
 // furthest one.
 part of attempts
 
-// Follows a whole session. The program makes the same calls, one event at a time.
-pub fn follow(session: [Sighting], limit: Duration) -> Tracker {
-  proved require is_in_order(session)
+// The chain that a session with these events counts for.
+pub spec fn is_furthest(best: [Mark], session: [Sighting], limit: Duration) -> Bool {
+  opaque
 
   // A step is credited only for a real chain of events.
-  claim result.best.is_empty() or is_attempt(result.best, session, limit)
+  is_real = best.is_empty() or is_attempt(best, session, limit)
 
   // No valid attempt gets further, wherever it starts and whatever failed before it.
-  claim every chain: List<Mark> {
-    if is_attempt(chain, session, limit) { chain.size <= result.best.size }
+  is_unbeaten = every chain: List<Mark> {
+    if is_attempt(chain, session, limit) { chain.size <= best.size }
   }
 
   // One event never satisfies two steps.
-  claim every i in 0..result.best.size {
-    every j in 0..i { result.best[i].id != result.best[j].id }
+  is_real and is_unbeaten and every i in 0..best.size {
+    every j in 0..i { best[i].id != best[j].id }
   }
+}
 
-  var tracker = Tracker.new()
-  for at, sighting in session {
-    // What the tracker holds is real, and nothing that it has dropped could matter.
-    invariant is_sound(tracker, session[..at], limit) and is_complete(tracker, session[..at], limit)
+// The events came in order, what the tracker holds is real, and nothing that it has dropped could
+// matter. Other modules need only the three lemmas below.
+pub spec fn has_followed(tracker: Tracker, session: [Sighting], limit: Duration) -> Bool {
+  opaque
 
-    spec before = tracker
-    tracker.observe(sighting, limit)
-    proof stays_sound(before, tracker, session[..at], sighting, limit)
-    proof stays_complete(before, tracker, session[..at], sighting, limit)
-  }
+  is_in_order(session)
+    and is_sound(tracker, session, limit)
+    and is_complete(tracker, session, limit)
+}
 
-  tracker
+pub proof fn follows_nothing(limit: Duration) { claim has_followed(Tracker.new(), [], limit) }
+
+pub proof fn follows_next(
+  before: Tracker,
+  after: Tracker,
+  session: [Sighting],
+  next: Sighting,
+  limit: Duration,
+) {
+  require has_followed(before, session, limit), has_observed(before, after, next, limit)
+  require session.is_empty() or next.mark.is_after(session[session.size - 1].mark)
+  claim has_followed(after, session + [next], limit)
+
+  prove is_in_order(session)
+  prove comes_next(next, session)
+  prove is_in_order(session + [next])
+
+  stays_sound(before, after, session, next, limit)
+  stays_complete(before, after, session, next, limit)
+}
+
+pub proof fn best_is_furthest(tracker: Tracker, session: [Sighting], limit: Duration) {
+  require has_followed(tracker, session, limit)
+  claim is_in_order(session), is_furthest(tracker.best, session, limit)
 }
 
 // Ids rise, and time never goes back.
@@ -139,7 +162,7 @@ spec fn is_extension(chain: [Mark], tracker: Tracker, next: Sighting, limit: Dur
     and chain == extended(tracker, chain.size - 1, next.mark)
 }
 
-spec fn has_observed(before: Tracker, after: Tracker, next: Sighting, limit: Duration) -> Bool {
+pub spec fn has_observed(before: Tracker, after: Tracker, next: Sighting, limit: Duration) -> Bool {
   if next.disqualifier is none {
     has_offered(before, after, next, limit, 0)
   } else {

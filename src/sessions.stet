@@ -1,4 +1,8 @@
 // Divides each console's events into sessions, and follows the attempts in those that are open.
+// sessions_spec.stet says what the sessions are. The claims here follow a Splitter's life: a new
+// one `has_split` no events, each method keeps that true, and so `pending` completes the answer.
+part sessions_spec, sessions_proof
+
 import bytes { Bytes }
 import ./attempts { Mark, Obstacle, Sighting, Tracker }
 import ./query { Query }
@@ -23,23 +27,74 @@ pub Session is Bytes
 
 pub data OpenSession { first: Mark, last: Mark, tracker: Tracker }
 
-pub data Splitter { open: Map<Size, OpenSession> = Map() }
+pub type Splitter { open: Map<Size, OpenSession> = Map() }
+
+pub Splitter is Bytes
+
+pub fn Splitter.new() -> Splitter {
+  claim every query: Query {
+    every past: Past {
+      if past.is_empty() { result.has_split(query, past) }
+    }
+  }
+
+  Splitter {}
+}
 
 // Takes the next event of a console. A query with an idle time or without start events has to be
 // given them all, and any other just those that match one of its patterns.
 pub fn Splitter.observe(edit self, query: Query, signal: Signal, edit finished: List<Session>) {
+  claim leaves_others(old self, self, signal.console)
+  claim only_adds(old finished, finished, signal.console)
+  claim every past: Past {
+    if past.history.can_take(signal) and (old self).has_split(query, past) {
+      @has_split(query, past.with_event(signal, finished[(old finished).size..]))
+    }
+  }
+
   console = signal.console
   mark = signal.sighting.mark
   @pass_time(query, console, mark.time, edit finished)
-  if signal.is_start { @finish(console, :restarted(mark), edit finished) }
-  if (signal.is_start or query.session.start.is_empty()) and not @open.has(console) {
-    @open[console] = OpenSession { first: mark, last: mark, tracker: Tracker.new() }
-  }
+  spec waited = @open.get(console)
+  spec idled = finished
 
-  edit session = @open.get(console) else return
-  session.last = mark
-  session.tracker.observe(signal.sighting, query.within)
+  if signal.is_start { @finish(console, :restarted(mark), edit finished) }
+  @join(query, signal)
+  spec joined = @open.get(console)
   if signal.is_end { @finish(console, :ended(mark), edit finished) }
+
+  spec change = Change { before: waited, after: @open.get(console), added: finished[idled.size..] }
+  prove has_joined(waited, joined, query, signal)
+  prove has_closed(change, joined, signal)
+  prove every past: Past {
+    if past.history.can_take(signal) and (old self).has_split(query, past) {
+      @has_split(query, past.with_event(signal, finished[(old finished).size..]))
+    }
+  } by {
+    now = past.until(mark.time, idled[(old finished).size..])
+    event_agrees(change, joined, now.saved, query, now.history, signal)
+    prove now.saved + change.added == past.saved + finished[(old finished).size..]
+  }
+}
+
+// Gives an event to its console's open session, or to a new one if it begins one.
+fn Splitter.join(edit self, query: Query, signal: Signal) {
+  proved require not (signal.is_start and @open.has(signal.console))
+  claim leaves_others(old self, self, signal.console)
+  claim has_joined((old @open).get(signal.console), @open.get(signal.console), query, signal)
+
+  mark = signal.sighting.mark
+  if edit @open.get(signal.console) is some(session) {
+    // The proof of the chain rests on this, and not on what the files hold.
+    if not mark.is_after(session.last) { panic("a console's events are stored in order") }
+
+    session.last = mark
+    session.tracker.observe(signal.sighting, query.within)
+  } else if signal.is_start or query.session.start.is_empty() {
+    var tracker = Tracker.new()
+    tracker.observe(signal.sighting, query.within)
+    @open[signal.console] = OpenSession { first: mark, last: mark, tracker }
+  }
 }
 
 // Takes the news that a console has no more events before `now`.
@@ -50,16 +105,46 @@ pub fn Splitter.pass_time(
   now: Moment,
   edit finished: List<Session>,
 ) {
+  claim leaves_others(old self, self, console)
+  claim only_adds(old finished, finished, console)
+  claim every past: Past {
+    if past.history.console == console and (old self).has_split(query, past) {
+      @has_split(query, past.until(now, finished[(old finished).size..]))
+    }
+  } by {
+    added = finished[(old finished).size..]
+    change = Change { before: (old @open).get(console), after: @open.get(console), added }
+    waiting_agrees(change, past.saved, query, past.history, now)
+  }
+
   idle = query.session.idle else return
   session = @open.get(console) else return
   if now - session.last.time > idle { @finish(console, :idle(session.last), edit finished) }
 }
 
 fn Splitter.finish(edit self, console: Size, ending: Ending, edit finished: List<Session>) {
+  claim leaves_others(old self, self, console), @open.get(console) is none
+  claim only_adds(old finished, finished, console)
+  claim if (old @open).get(console) is some(session) {
+    finished == old finished + [session.summary(console, ending)]
+  } else {
+    finished == old finished
+  }
+
   if @open.swap_remove(console) is some(session) { finished.push(session.summary(console, ending)) }
 }
 
 pub fn Splitter.pending(self) -> List<Session> {
+  claim every session in result { session.ending is none }
+  claim every query: Query {
+    every past: Past {
+      own = result.filter(session => session.console == past.history.console)
+      if @has_split(query, past) { are_sessions(past.saved + own, query, past.history) }
+    }
+  } by {
+    pending_completes(self, result, query, past)
+  }
+
   @open.map((console, session) => session.summary(console, none))
 }
 

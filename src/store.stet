@@ -37,7 +37,7 @@ pub data SavedQuery {
   log_file: Size,      // holds the finished sessions
   log_size: Size = 0,  // Any bytes past this weren't committed.
   next_id: Size = 0,   // the first event that it hasn't seen
-  splitter: Splitter = Splitter {},
+  splitter: Splitter = Splitter.new(),
   // None until a run records it, which the first release's runs didn't.
   log_checksum: u32? = none,
 }

@@ -1,0 +1,314 @@
+// The proof that a Splitter, which sees each event once, finds the sessions of sessions_spec.stet.
+part of sessions
+
+// The splitter has been given just this history of the console, and has finished just these
+// sessions.
+pub spec fn Splitter.has_split(self, query: Query, past: Past) -> Bool {
+  agrees(@open.get(past.history.console), past.saved, query, past.history)
+}
+
+spec fn agrees(open: OpenSession?, saved: [Session], query: Query, past: History) -> Bool {
+  opaque
+
+  count = past.events.size
+  firsts = beginnings(query, past, count)
+  are_finished(saved, query, past, firsts)
+    and if open is some(session) {
+      firsts.size == saved.size + 1 and is_open(session, query, past, firsts[saved.size])
+    } else {
+      firsts.size == saved.size
+        and if query.session.start.is_empty() {
+          count == 0 or boundary_after(query, past, count - 1) is not none
+        }
+    }
+}
+
+spec fn are_finished(saved: [Session], query: Query, past: History, firsts: [Int]) -> Bool {
+  saved.size <= firsts.size and every n, session in saved {
+    session.ending is not none and is_session(session, query, past, firsts[n])
+  }
+}
+
+// The session has followed the events from `first` to `last`, with no boundary between them.
+spec fn holds(open: OpenSession, query: Query, past: History, first: Int, last: Int) -> Bool {
+  0 <= first <= last < past.events.size
+    and open.first == past.events[first].sighting.mark
+    and open.last == past.events[last].sighting.mark
+    and (every at in first..last { boundary_after(query, past, at) is none })
+    and attempts.has_followed(open.tracker, sightings(past.events[first..last + 1]), query.within)
+}
+
+spec fn is_open(open: OpenSession, query: Query, past: History, first: Int) -> Bool {
+  last = past.events.size - 1
+  holds(open, query, past, first, last) and boundary_after(query, past, last) is none
+}
+
+// `later` carries on from `past`, and keeps the promise that its clock made.
+spec fn continues(past: History, later: History) -> Bool {
+  later.console == past.console
+    and past.events.is_prefix_of(later.events)
+    and past.clock <= (later.events.get(past.events.size)?.sighting.mark.time else later.clock)
+}
+
+proof fn boundaries_stay(query: Query, past: History, later: History) {
+  require continues(past, later)
+  claim every at in 0..past.events.size {
+    if at < past.events.size - 1 or boundary_after(query, past, at) is not none {
+      boundary_after(query, later, at) == boundary_after(query, past, at)
+    }
+  }
+}
+
+proof fn beginnings_stay(query: Query, past: History, later: History, count: Int) {
+  require continues(past, later), count <= past.events.size
+  claim beginnings(query, later, count) == beginnings(query, past, count)
+
+  if count > 0 {
+    boundaries_stay(query, past, later)
+    prove begins_at(query, later, count - 1) == begins_at(query, past, count - 1)
+    beginnings_stay(query, past, later, count - 1)
+  }
+}
+
+// A finished session is still right, whatever comes after it.
+proof fn session_stays(session: Session, query: Query, past: History, later: History, first: Int) {
+  require continues(past, later),
+    session.ending is not none,
+    is_session(session, query, past, first)
+  claim is_session(session, query, later, first)
+
+  prove every last in first..past.events.size {
+    if spans(session, query, past, first, last) { is_session(session, query, later, first) }
+  } by {
+    boundaries_stay(query, past, later)
+    prove later.events[first..last + 1] == past.events[first..last + 1]
+    prove spans(session, query, later, first, last)
+  }
+}
+
+proof fn finished_stay(
+  saved: [Session],
+  query: Query,
+  past: History,
+  later: History,
+  firsts: [Int],
+) {
+  require continues(past, later), are_finished(saved, query, past, firsts)
+  claim are_finished(saved, query, later, firsts)
+
+  prove every n, session in saved { is_session(session, query, later, firsts[n]) } by {
+    session_stays(session, query, past, later, firsts[n])
+  }
+}
+
+proof fn still_holds(open: OpenSession, query: Query, past: History, later: History, first: Int) {
+  require continues(past, later), is_open(open, query, past, first)
+  claim holds(open, query, later, first, past.events.size - 1)
+
+  boundaries_stay(query, past, later)
+  prove later.events[first..past.events.size] == past.events[first..past.events.size]
+}
+
+spec fn summarizes(session: Session, open: OpenSession, console: Size, ending: Ending?) -> Bool {
+  session.console == console
+    and session.first == open.first
+    and session.chain == open.tracker.best
+    and session.ending == ending
+}
+
+proof fn summary_is_session(
+  session: Session,
+  open: OpenSession,
+  query: Query,
+  past: History,
+  first: Int,
+  last: Int,
+) {
+  require holds(open, query, past, first, last)
+  require summarizes(session, open, past.console, boundary_after(query, past, last))
+  require session.ending is not none or last == past.events.size - 1
+  claim is_session(session, query, past, first)
+
+  attempts.best_is_furthest(open.tracker, sightings(past.events[first..last + 1]), query.within)
+  prove spans(session, query, past, first, last)
+}
+
+// What one call did to a console's open session, and the sessions that it finished.
+spec data Change { before: OpenSession?, after: OpenSession?, added: List<Session> }
+
+spec fn has_waited(change: Change, query: Query, console: Size, now: Moment) -> Bool {
+  if change.before is some(open)
+      and query.session.idle is some(idle)
+      and now - open.last.time > idle {
+    change.after is none
+      and change.added.size == 1
+      and summarizes(change.added[0], open, console, :idle(open.last))
+  } else {
+    change.after == change.before and change.added.is_empty()
+  }
+}
+
+proof fn waiting_agrees(
+  change: Change,
+  saved: [Session],
+  query: Query,
+  past: History,
+  now: Moment,
+) {
+  require agrees(change.before, saved, query, past), has_waited(change, query, past.console, now)
+  claim agrees(change.after, saved + change.added, query, past.until(now))
+
+  later = past.until(now)
+  count = past.events.size
+  firsts = beginnings(query, past, count)
+  beginnings_stay(query, past, later, count)
+  finished_stay(saved, query, past, later, firsts)
+  if change.before is some(open) {
+    still_holds(open, query, past, later, firsts[saved.size])
+    if change.after is none {
+      summary_is_session(change.added[0], open, query, later, firsts[saved.size], count - 1)
+    }
+  }
+
+  prove are_finished(saved + change.added, query, later, firsts)
+}
+
+// `joined` is the session that the event belongs to, if any, just after it has taken the event.
+spec fn has_joined(before: OpenSession?, joined: OpenSession?, query: Query, next: Signal) -> Bool {
+  mark = next.sighting.mark
+  if before is some(open) and not next.is_start {
+    joined is some(session)
+      and mark.is_after(open.last)
+      and (session.first, session.last) == (open.first, mark)
+      and attempts.has_observed(open.tracker, session.tracker, next.sighting, query.within)
+  } else if next.is_start or query.session.start.is_empty() {
+    joined is some(session)
+      and (session.first, session.last) == (mark, mark)
+      and attempts.has_observed(Tracker.new(), session.tracker, next.sighting, query.within)
+  } else {
+    joined is none
+  }
+}
+
+// A start event has finished the session before it, and then an end event has finished its own.
+spec fn has_closed(change: Change, joined: OpenSession?, next: Signal) -> Bool {
+  mark = next.sighting.mark
+  restarts = if next.is_start and change.before is not none { 1 } else { 0 }
+  ends = if next.is_end and joined is not none { 1 } else { 0 }
+  change.added.size == restarts + ends
+    and (if next.is_start and change.before is some(open) {
+      summarizes(change.added[0], open, next.console, :restarted(mark))
+    })
+    and if next.is_end and joined is some(open) {
+      change.after is none and summarizes(change.added[restarts], open, next.console, :ended(mark))
+    } else {
+      change.after == joined
+    }
+}
+
+proof fn new_session_holds(session: OpenSession, query: Query, past: History, next: Signal) {
+  require session.first == next.sighting.mark, session.last == next.sighting.mark
+  require attempts.has_observed(Tracker.new(), session.tracker, next.sighting, query.within)
+  claim holds(session, query, past.with_event(next), past.events.size, past.events.size)
+
+  count = past.events.size
+  attempts.follows_nothing(query.within)
+  attempts.follows_next(Tracker.new(), session.tracker, [], next.sighting, query.within)
+  prove sightings(past.with_event(next).events[count..count + 1]) == [next.sighting]
+}
+
+proof fn longer_session_holds(
+  open: OpenSession,
+  session: OpenSession,
+  query: Query,
+  past: History,
+  next: Signal,
+  first: Int,
+) {
+  require is_open(open, query, past, first), past.clock == next.sighting.mark.time
+  require not next.is_start, has_joined(open, session, query, next)
+  claim holds(session, query, past.with_event(next), first, past.events.size)
+  claim not begins_at(query, past.with_event(next), past.events.size)
+
+  later = past.with_event(next)
+  count = past.events.size
+  heard = sightings(past.events[first..count])
+  still_holds(open, query, past, later, first)
+  prove boundary_after(query, later, count - 1) is none
+  attempts.follows_next(open.tracker, session.tracker, heard, next.sighting, query.within)
+  prove sightings(later.events[first..count + 1]) == heard + [next.sighting]
+}
+
+proof fn event_agrees(
+  change: Change,
+  joined: OpenSession?,
+  saved: [Session],
+  query: Query,
+  past: History,
+  next: Signal,
+) {
+  require agrees(change.before, saved, query, past)
+  require past.console == next.console, past.clock == next.sighting.mark.time
+  require has_joined(change.before, joined, query, next), has_closed(change, joined, next)
+  claim agrees(change.after, saved + change.added, query, past.with_event(next))
+
+  later = past.with_event(next)
+  count = past.events.size
+  firsts = beginnings(query, past, count)
+  beginnings_stay(query, past, later, count)
+  finished_stay(saved, query, past, later, firsts)
+  if next.is_start and change.before is some(open) {
+    still_holds(open, query, past, later, firsts[saved.size])
+    summary_is_session(change.added[0], open, query, later, firsts[saved.size], count - 1)
+  }
+
+  is_new = joined is not none and (next.is_start or change.before is none)
+  prove begins_at(query, later, count) == is_new
+  prove beginnings(query, later, count + 1) == if is_new { firsts + [count] } else { firsts }
+  if joined is some(session) {
+    first = if is_new { count } else { firsts[saved.size] }
+    if not is_new and change.before is some(open) {
+      longer_session_holds(open, session, query, past, next, first)
+    } else {
+      new_session_holds(session, query, past, next)
+    }
+
+    if next.is_end {
+      summary_is_session(change.added[change.added.size - 1], session, query, later, first, count)
+    }
+  }
+
+  prove are_finished(saved + change.added, query, later, beginnings(query, later, count + 1))
+}
+
+proof fn only_match(all: [Session], console: Size, at: Int) {
+  require every n, session in all { (session.console == console) == (n == at) }
+  claim all.filter(session => session.console == console)
+    == if 0 <= at < all.size { [all[at]] } else { [] }
+
+  if all.size > 0 { only_match(all[..all.size - 1], console, at) }
+}
+
+proof fn pending_completes(splitter: Splitter, pending: [Session], query: Query, past: Past) {
+  require pending.size == splitter.open.size
+  require every n, entry in splitter.open.entry_list() {
+    summarizes(pending[n], entry.value, entry.key, none)
+  }
+
+  claim if splitter.has_split(query, past) {
+    are_sessions(
+      past.saved + pending.filter(session => session.console == past.history.console),
+      query,
+      past.history,
+    )
+  }
+
+  history = past.history
+  at = splitter.open.entry_list().find_where(entry => entry.key == history.console) else -1
+  only_match(pending, history.console, at)
+  if splitter.has_split(query, past) and splitter.open.get(history.console) is some(open) {
+    count = history.events.size
+    first = beginnings(query, history, count)[past.saved.size]
+    summary_is_session(pending[at], open, query, history, first, count - 1)
+  }
+}

@@ -1,0 +1,104 @@
+// What a console's sessions are, in README.md's terms. It looks at all the events at once, and
+// doesn't mention batches or runs, so the answer can't depend on them.
+part of sessions
+
+// A console's events so far. It has no more to come before `clock`.
+pub spec data History { console: Size, events: List<Signal>, clock: Moment }
+
+pub spec fn History.with_event(self, next: Signal) -> History {
+  History { console: @console, events: @events + [next], clock: next.sighting.mark.time }
+}
+
+pub spec fn History.until(self, now: Moment) -> History {
+  History { ..self, clock: max(@clock, now) }
+}
+
+// The event is this console's, and keeps the promise that its clock made.
+pub spec fn History.can_take(self, next: Signal) -> Bool {
+  next.console == @console and next.sighting.mark.time >= @clock
+}
+
+// A history, and those of its sessions that a Splitter has handed over as finished.
+pub spec data Past { history: History, saved: List<Session> }
+
+pub spec fn Past.is_empty(self) -> Bool { @history.events.is_empty() and @saved.is_empty() }
+
+pub spec fn Past.with_event(self, next: Signal, added: [Session]) -> Past {
+  Past { history: @history.with_event(next), saved: @saved + added }
+}
+
+pub spec fn Past.until(self, now: Moment, added: [Session]) -> Past {
+  Past { history: @history.until(now), saved: @saved + added }
+}
+
+// There's one session for each event that begins one, in their order, and there are no others.
+pub spec fn are_sessions(found: [Session], query: Query, past: History) -> Bool {
+  firsts = beginnings(query, past, past.events.size)
+  found.size == firsts.size
+    and every n, session in found { is_session(session, query, past, firsts[n]) }
+}
+
+// The positions where sessions begin, among the first `count` events.
+spec fn beginnings(query: Query, past: History, count: Int) -> [Int] {
+  if count <= 0 { return [] }
+
+  earlier = beginnings(query, past, count - 1)
+  if begins_at(query, past, count - 1) { earlier + [count - 1] } else { earlier }
+}
+
+// A session begins with a start event. If the query lists none, it begins with the console's first
+// event, or the first after a boundary.
+spec fn begins_at(query: Query, past: History, at: Int) -> Bool {
+  event = past.events.get(at) else return false
+  event.is_start
+    or (query.session.start.is_empty()
+      and (at == 0 or boundary_after(query, past, at - 1) is not none))
+}
+
+// What makes this event the last of its session, if anything does yet.
+spec fn boundary_after(query: Query, past: History, at: Int) -> Ending? {
+  event = past.events.get(at) else return none
+  mark = event.sighting.mark
+  if event.is_end { return :ended(mark) }
+
+  next = past.events.get(at + 1)
+  silence = (next?.sighting.mark.time else past.clock) - mark.time
+  if query.session.idle is some(idle) and silence > idle { return :idle(mark) }
+
+  if next is some(start) and start.is_start { :restarted(start.sighting.mark) } else { none }
+}
+
+spec fn is_session(session: Session, query: Query, past: History, first: Int) -> Bool {
+  opaque
+
+  any last in first..past.events.size { spans(session, query, past, first, last) }
+}
+
+// The session runs to its first boundary, and is pending just if it has met none. Its own events
+// are in order, and its chain is the furthest valid one among them.
+spec fn spans(session: Session, query: Query, past: History, first: Int, last: Int) -> Bool {
+  0 <= first <= last < past.events.size
+    and session.console == past.console
+    and session.first == past.events[first].sighting.mark
+    and (every at in first..last { boundary_after(query, past, at) is none })
+    and session.ending == boundary_after(query, past, last)
+    and (session.ending is not none or last == past.events.size - 1)
+    and attempts.is_in_order(sightings(past.events[first..last + 1]))
+    and attempts.is_furthest(session.chain, sightings(past.events[first..last + 1]), query.within)
+}
+
+spec fn sightings(events: [Signal]) -> [Sighting] { events.map(event => event.sighting) }
+
+// Nothing has changed for any other console.
+pub spec fn leaves_others(before: Splitter, after: Splitter, console: Size) -> Bool {
+  every other: Size {
+    other == console or after.open.get(other) == before.open.get(other)
+  }
+}
+
+// The sessions that had finished are as they were, and any new one is this console's, and finished.
+pub spec fn only_adds(before: [Session], after: [Session], console: Size) -> Bool {
+  before.is_prefix_of(after) and every session in after[before.size..] {
+    session.console == console and session.ending is not none
+  }
+}
