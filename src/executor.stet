@@ -1,11 +1,12 @@
 // Runs saved queries. A run scans only the events that have come since the last one, adds the
 // sessions that have finished to the query's log, and leaves the open ones in the manifest.
+import io
 import ./event { Name }
 import ./funnel { Tally }
 import ./plan { Plan }
 import ./query { Query }
 import ./session_log
-import ./sessions { Session }
+import ./sessions { Run, Runner, Session }
 import ./store { Refused, SavedQuery, Store }
 
 // A query can't be changed, since its saved sessions would then be answers to another question.
@@ -28,31 +29,69 @@ pub fn drop(edit store: Store, name: Name) -> Bool {
 }
 
 // Brings a query up to date with the store's events and clocks.
-pub fn catch_up(edit store: Store, name: Name) {
+pub fn catch_up(edit store: Store, name: Name) -> ignorable ProofOnly<Run> {
+  // The sessions that it logs, and those that it leaves open, are the right ones for the events
+  // that it scanned and the store's clocks.
+  claim if succeeds {
+    before = old store.manifest.queries[name]
+    after = store.manifest.queries[name]
+    sessions.is_right_run(result, before.query, before.splitter, after.splitter)
+      and result.clocks == store.manifest.consoles.map(console => console.clock)
+  }
+
+  // It takes no event twice, and none that an earlier or a later run takes.
+  claim if succeeds {
+    sessions.are_between(
+      result.events,
+      old store.manifest.queries[name].next_id,
+      store.manifest.queries[name].next_id,
+    )
+  }
+
+  // The log loses nothing, and what it has gained is durable.
+  claim if succeeds {
+    store.manifest.queries[name].log_size >= old store.manifest.queries[name].log_size
+  }
+
+  claim if succeeds {
+    after io.File.write_at returned _ { io.File.sync returned _ }
+  }
+
   var saved = store.manifest.query(name)
   var log = session_log.open_to_append(store, saved)
-
+  end_id = store.manifest.event_count()
+  var runner = Runner.new(saved.query, saved.splitter, saved.next_id, end_id)
   plan = Plan.new(saved.query)
-  var finished = List<Session>()
   for summary in store.manifest.segments_from(saved.next_id) {
+    invariant runner.run.clocks.is_empty(),
+      log.appended == runner.taken,
+      log.size >= store.manifest.queries[name].log_size
+
     plan.scan(store.segment(summary), saved.next_id, signal => {
-      saved.splitter.observe(saved.query, signal, edit finished)
+      invariant runner.run.clocks.is_empty()
+
+      runner.observe(signal)
     })
 
-    log.append(replace(edit finished, []))
+    log.append(runner.take_finished())
   }
 
   for number, console in store.manifest.consoles {
-    saved.splitter.pass_time(saved.query, number, console.clock, edit finished)
+    invariant runner.run.clocks == store.manifest.consoles[..number].map(known => known.clock)
+
+    runner.pass_time(number, console.clock)
   }
 
-  log.append(replace(edit finished, []))
+  log.append(runner.take_finished())
   log.sync()
+  spec run = Run { ..runner.run, logged: log.appended }
 
-  saved.next_id = store.manifest.event_count()
+  saved.splitter = runner.splitter
+  saved.next_id = end_id
   saved.log_size = log.size
   saved.log_checksum = log.checksum
   store.manifest.queries[name] = saved
+  proof_only(run)
 }
 
 // Passes on the sessions as of the query's last run: the finished ones, and then the pending.

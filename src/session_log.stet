@@ -6,13 +6,21 @@ import ./blocks
 import ./sessions { Session }
 import ./store { SavedQuery, Store }
 
-pub type SessionLog { file: io.File, pub readonly size: Size, pub readonly checksum: u32 }
+pub type SessionLog {
+  file: io.File,
+  pub readonly size: Size,
+  pub readonly checksum: u32,
+  pub readonly appended: ProofOnly<List<Session>> = proof_only([]),  // since it was opened
+}
 
 pub fn open_to_read(store: Store, saved: SavedQuery) -> SessionLog {
   verified(io.open(store.path(saved.log_file)), saved)
 }
 
 pub fn open_to_append(store: Store, saved: SavedQuery) -> SessionLog {
+  claim before io.File.resize(_, size) { size == saved.log_size }
+  claim if succeeds { result.size == saved.log_size and result.appended.is_empty() }
+
   log = verified(io.open_to_write(store.path(saved.log_file), create: false), saved)
   log.file.resize(log.size)  // A run that didn't commit may have written more.
   log
@@ -33,6 +41,19 @@ fn verified(take file: io.File, saved: SavedQuery) -> SessionLog {
 fn chained(earlier: u32, block: u32) -> u32 { crc.crc32c(earlier, block.le_bytes()) }
 
 pub fn SessionLog.append(edit self, sessions: List<Session>) {
+  claim if succeeds { @appended == old @appended + sessions }
+  claim if succeeds and not sessions.is_empty() {
+    any blocks.append<List<Session>>(block, value) returned _ {
+      value == sessions
+        and io.File.write_at(_, _, block) returned _
+        and @size == old @size + block.size
+    }
+  }
+
+  // A session that's saved is never written over.
+  claim before io.File.write_at(_, at, _) { at == old @size }
+  claim @size >= old @size
+
   if sessions.is_empty() { return }
 
   var block = List<u8>()
@@ -40,6 +61,7 @@ pub fn SessionLog.append(edit self, sessions: List<Session>) {
   @file.write_at(@size, block)
   @size += block.size
   @checksum = chained(@checksum, checksum)
+  @appended = proof_only(@appended + sessions)
 }
 
 pub fn SessionLog.sync(self) { @file.sync() }

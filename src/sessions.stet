@@ -1,7 +1,7 @@
 // Divides each console's events into sessions, and follows the attempts in those that are open.
 // sessions_spec.stet says what the sessions are. The claims here follow a Splitter's life: a new
 // one `has_split` no events, each method keeps that true, and so `pending` completes the answer.
-part sessions_spec, sessions_proof
+part sessions_spec, sessions_proof, sessions_run
 
 import bytes { Bytes }
 import ./attempts { Mark, Obstacle, Sighting, Tracker }
@@ -46,11 +46,7 @@ pub fn Splitter.new() -> Splitter {
 pub fn Splitter.observe(edit self, query: Query, signal: Signal, edit finished: List<Session>) {
   claim leaves_others(old self, self, signal.console)
   claim only_adds(old finished, finished, signal.console)
-  claim every past: Past {
-    if past.history.can_take(signal) and (old self).has_split(query, past) {
-      @has_split(query, past.with_event(signal, finished[(old finished).size..]))
-    }
-  }
+  claim takes_event(query, old self, self, signal, finished[(old finished).size..])
 
   console = signal.console
   mark = signal.sighting.mark
@@ -107,14 +103,8 @@ pub fn Splitter.pass_time(
 ) {
   claim leaves_others(old self, self, console)
   claim only_adds(old finished, finished, console)
-  claim every past: Past {
-    if past.history.console == console and (old self).has_split(query, past) {
-      @has_split(query, past.until(now, finished[(old finished).size..]))
-    }
-  } by {
-    added = finished[(old finished).size..]
-    change = Change { before: (old @open).get(console), after: @open.get(console), added }
-    waiting_agrees(change, past.saved, query, past.history, now)
+  claim takes_clock(query, old self, self, console, now, finished[(old finished).size..]) by {
+    waiting_takes_clock(query, old self, self, console, now, finished[(old finished).size..])
   }
 
   idle = query.session.idle else return
@@ -138,7 +128,7 @@ pub fn Splitter.pending(self) -> List<Session> {
   claim every session in result { session.ending is none }
   claim every query: Query {
     every past: Past {
-      own = result.filter(session => session.console == past.history.console)
+      own = of_console(result, past.history.console)
       if @has_split(query, past) { are_sessions(past.saved + own, query, past.history) }
     }
   } by {

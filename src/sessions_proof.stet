@@ -173,6 +173,29 @@ proof fn waiting_agrees(
   prove are_finished(saved + change.added, query, later, firsts)
 }
 
+proof fn waiting_takes_clock(
+  query: Query,
+  before: Splitter,
+  after: Splitter,
+  console: Size,
+  now: Moment,
+  added: [Session],
+) {
+  spec change = Change { before: before.open.get(console), after: after.open.get(console), added }
+
+  require has_waited(change, query, console, now)
+
+  claim takes_clock(query, before, after, console, now, added)
+
+  prove every past: Past {
+    if past.history.console == console and before.has_split(query, past) {
+      after.has_split(query, past.until(now, added))
+    }
+  } by {
+    waiting_agrees(change, past.saved, query, past.history, now)
+  }
+}
+
 // `joined` is the session that the event belongs to, if any, just after it has taken the event.
 spec fn has_joined(before: OpenSession?, joined: OpenSession?, query: Query, next: Signal) -> Bool {
   mark = next.sighting.mark
@@ -283,8 +306,7 @@ proof fn event_agrees(
 
 proof fn only_match(all: [Session], console: Size, at: Int) {
   require every n, session in all { (session.console == console) == (n == at) }
-  claim all.filter(session => session.console == console)
-    == if 0 <= at < all.size { [all[at]] } else { [] }
+  claim of_console(all, console) == if 0 <= at < all.size { [all[at]] } else { [] }
 
   if all.size > 0 { only_match(all[..all.size - 1], console, at) }
 }
@@ -296,11 +318,7 @@ proof fn pending_completes(splitter: Splitter, pending: [Session], query: Query,
   }
 
   claim if splitter.has_split(query, past) {
-    are_sessions(
-      past.saved + pending.filter(session => session.console == past.history.console),
-      query,
-      past.history,
-    )
+    are_sessions(past.saved + of_console(pending, past.history.console), query, past.history)
   }
 
   history = past.history

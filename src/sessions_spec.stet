@@ -89,6 +89,41 @@ spec fn spans(session: Session, query: Query, past: History, first: Int, last: I
 
 spec fn sightings(events: [Signal]) -> [Sighting] { events.map(event => event.sighting) }
 
+pub spec fn of_console(all: [Session], console: Size) -> [Session] {
+  all.filter(session => session.console == console)
+}
+
+// Whatever past the splitter was right for, it's now right for that and this event.
+pub spec fn takes_event(
+  query: Query,
+  before: Splitter,
+  after: Splitter,
+  next: Signal,
+  added: [Session],
+) -> Bool {
+  every past: Past {
+    if past.history.can_take(next) and before.has_split(query, past) {
+      after.has_split(query, past.with_event(next, added))
+    }
+  }
+}
+
+// The same, for a silence until `now`.
+pub spec fn takes_clock(
+  query: Query,
+  before: Splitter,
+  after: Splitter,
+  console: Size,
+  now: Moment,
+  added: [Session],
+) -> Bool {
+  every past: Past {
+    if past.history.console == console and before.has_split(query, past) {
+      after.has_split(query, past.until(now, added))
+    }
+  }
+}
+
 // Nothing has changed for any other console.
 pub spec fn leaves_others(before: Splitter, after: Splitter, console: Size) -> Bool {
   every other: Size {
