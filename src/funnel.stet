@@ -85,9 +85,39 @@ pub type Tally {
   pub readonly finished: Funnel,
   pub readonly pending: Funnel,
   pub readonly places: Map<Place, Group> = Map(),
+  pub readonly counted: ProofOnly<List<Session>> = proof_only([]),
+}
+  claim are_counts_of(@finished, @counted, @step_count, is_pending: false)
+  claim are_counts_of(@pending, @counted, @step_count, is_pending: true)
+
+// Each count is the number of these sessions, finished or pending, that got at least that far.
+spec fn are_counts_of(
+  funnel: Funnel,
+  sessions: [Session],
+  step_count: Int,
+  is_pending: Bool,
+) -> Bool {
+  funnel.reached.size == step_count + 1
+    and (every session in sessions { session.chain.size <= step_count })
+    and every n, count in funnel.reached { count == reaching(sessions, n, is_pending) }
+}
+
+spec fn reaching(sessions: [Session], steps: Int, is_pending: Bool) -> Int {
+  sessions.count(session => (session.ending is none) == is_pending and session.chain.size >= steps)
+}
+
+// The report's `stopped` and `pending` columns have each session once, at its furthest step.
+pub proof fn each_session_stops_once(tally: Tally, steps: Size) {
+  require steps < tally.finished.reached.size
+  claim tally.finished.stopped_at(steps)
+    == tally.counted.count(session => session.ending is not none and session.chain.size == steps)
+  claim tally.pending.stopped_at(steps)
+    == tally.counted.count(session => session.ending is none and session.chain.size == steps)
 }
 
 pub fn Tally.new(step_count: Size, max_examples: Size) -> Tally {
+  claim result.counted.is_empty()
+
   Tally {
     step_count,
     max_examples,
@@ -104,6 +134,9 @@ pub fn Tally.add(edit self, session: Session) {
     counts_once(old @finished, @finished, session.chain.size) and @pending == old @pending
   }
 
+  claim @counted == old @counted + [session]
+
+  @counted = proof_only(@counted + [session])
   steps = session.chain.size
   if session.ending is none { @pending.add(steps) } else { @finished.add(steps) }
 
