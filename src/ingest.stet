@@ -17,10 +17,19 @@ pub type Added = events(Size) | repeated
 
 // Adds every event of the input, or none of them.
 pub fn add(edit store: Store, take input: io.Reader, now: Moment) -> Added {
+  claim if succeeds {
+    no_clock_goes_back(old store.manifest.consoles, store.manifest.consoles)
+  }
+
+  claim if succeeds and result is :events(_) { Batch.finish returned _ }
+  claim if succeeds and result is :repeated { identical(store.manifest, old store.manifest) }
+
   before = copy store.manifest
   var batch = Batch.new(store), hash = sha256.Sha256.new(), line_number = 0
   var too_late: Refused? = none
   input.each_line(line => {
+    invariant keeps_time(batch.accepted, before.consoles, store.manifest.consoles)
+
     line_number += 1
     if line.trim().is_empty() { return }
 
@@ -46,14 +55,15 @@ pub fn add(edit store: Store, take input: io.Reader, now: Moment) -> Added {
 
   if too_late is some(refused) { fail refused }
 
-  batch.flush(edit store)
-  for number in batch.consoles { store.manifest.consoles[number].receipts.push(digest) }
+  batch.finish(edit store, digest, proof_only(before.consoles))
   :events(store.manifest.event_count() - before.event_count())
 }
 
 // Records that these consoles have no more events to come before `until`. That's the only way to
 // learn that a board has hung, since it sends nothing.
 pub fn seal(edit store: Store, console_names: [Text], until: Moment, now: Moment) {
+  claim no_clock_goes_back(old store.manifest.consoles, store.manifest.consoles)
+
   if until > now {
     fail Refused { reason: "{time.format(until)} is in the future" }
   }
@@ -73,6 +83,27 @@ type Batch {
   consoles: Set<Size> = Set(),  // those that it has events for
   rows: List<Row> = [],
   weight: Size = 0,
+  accepted: ProofOnly<List<Row>> = proof_only([]),  // all its rows, even those that it has written
+}
+
+// Each console's rows are in time order. None is before its clock as that was before the batch, or
+// after its clock as it is now, and no clock has gone back. So the order holds across batches too.
+spec fn keeps_time(rows: [Row], before: [ConsoleState], now: [ConsoleState]) -> Bool {
+  no_clock_goes_back(before, now)
+    and (every row in rows {
+      row.console < now.size
+        and row.time <= now[row.console].clock
+        and (row.console >= before.size or row.time >= before[row.console].clock)
+    })
+    and every j in 0..rows.size {
+      every i in 0..j {
+        rows[i].console != rows[j].console or rows[i].time <= rows[j].time
+      }
+    }
+}
+
+spec fn no_clock_goes_back(before: [ConsoleState], now: [ConsoleState]) -> Bool {
+  before.size <= now.size and every n, console in before { now[n].clock >= console.clock }
 }
 
 fn Batch.new(store: Store) -> Batch {
@@ -83,6 +114,19 @@ fn Batch.new(store: Store) -> Batch {
 
 // Returns the reason if the event is too late to be added.
 fn Batch.push(edit self, edit store: Store, take event: Event) -> Text? {
+  claim every before: List<ConsoleState> {
+    if keeps_time(old @accepted, before, old store.manifest.consoles) {
+      keeps_time(@accepted, before, store.manifest.consoles)
+    }
+  }
+
+  // Only an event that's behind its own console's clock is refused.
+  claim if succeeds and result is not none {
+    (old @console_numbers).get(event.console) is some(known)
+      and (old store.manifest.consoles).get(known) is some(state)
+      and event.time < state.clock
+  }
+
   edit consoles = store.manifest.consoles
   number = @console_numbers.get_or_insert(event.console, consoles.size)
   if number == consoles.size {
@@ -100,9 +144,23 @@ fn Batch.push(edit self, edit store: Store, take event: Event) -> Text? {
 
   row = Row { console: number, time: event.time, kind: event.kind, fields: event.fields }
   @weight += row.weight()
+  @accepted = proof_only(@accepted + [row])
   @rows.push(row)
   if @weight >= store.manifest.segment_size { @flush(edit store) }
   none
+}
+
+fn Batch.finish(
+  edit self,
+  edit store: Store,
+  digest: [u8; 32],
+  before: ProofOnly<List<ConsoleState>>,
+) {
+  // A batch is only ever stored with its events in the order that the proofs of sessions need.
+  proved require keeps_time(@accepted, before, store.manifest.consoles)
+
+  @flush(edit store)
+  for number in @consoles { store.manifest.consoles[number].receipts.push(digest) }
 }
 
 // Writes a segment, which takes in the last ones if they're not much larger. So many small batches
