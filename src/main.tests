@@ -1,7 +1,7 @@
 // These tests run the real main on a simulated machine.
 import server/scenarios {
-  CommandResult, check_all_or_nothing, check_concurrent, read_file, read_file_bytes, run_command,
-  write_file,
+  CommandResult, check_all_or_nothing, check_concurrent, read_file, read_file_bytes, remove_file,
+  run_command, write_file,
 }
 import ./bench { Bench }
 import ./helpers { at, howfar, line, lines, refusal }
@@ -457,6 +457,27 @@ test "a log from the first release is protected once its query has run" with sce
   with_first_store(() => {
     answers = right_answers()
     expect_damage_noticed(store_file(1), blocks_of(store_file(1)).reversed().join([]), answers)
+  })
+}
+
+test "a misplaced index is reported in a segment from the first release too" with scenarios {
+  with_first_store(() => {
+    answers = right_answers()
+    for place in 0..4 {
+      var broken = blocks_of(store_file(2))
+      broken[place] = blocks_of(store_file(each(2, 4)))[(place + 1) % 4]
+      expect_damage_noticed(store_file(2), broken.join([]), answers)
+    }
+  })
+}
+
+test "a missing file is reported, and a missing log isn't begun again" with scenarios {
+  path = store_file(each(1..6))
+  with_boots(() => {
+    remove_file(path)
+    missing = CommandResult { exit_code: 2, stderr: "howfar: {path}: no such file or folder\n" }
+    expect run_command("db run boot") == missing
+    expect run_command("db check") == missing
   })
 }
 

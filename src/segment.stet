@@ -86,7 +86,13 @@ pub fn encode(rows: [Row], file: Size, first_id: Size) -> (List<u8>, Summary) {
   (out, Summary { file, first_id, count: rows.size, weight, directory_at, directory_checksum })
 }
 
-pub type Segment { file: io.File, directory: Directory, pub readonly summary: Summary }
+pub type Segment {
+  file: io.File,
+  directory: Directory,
+  pub readonly summary: Summary,
+  // In a segment without checksums, an index is known by the id that it begins with.
+  first_ids: Map<Name, Size> = Map(),
+}
 
 pub fn Segment.open(path: Path, summary: Summary) -> Segment {
   file = io.open(path)
@@ -96,13 +102,33 @@ pub fn Segment.open(path: Path, summary: Summary) -> Segment {
   count = directory.indexes.sum(listing => listing.count)
   if directory.first_id != summary.first_id or count != summary.count { fail blocks.damaged(file) }
 
-  Segment { file, directory, summary }
+  var segment = Segment { file, directory, summary }
+  if summary.directory_checksum is none { segment.first_ids = segment.find_first_ids() }
+  segment
+}
+
+fn Segment.find_first_ids(self) -> Map<Name, Size> {
+  var first_ids = Map<Name, Size>()
+  for position, kind in @timeline().kinds {
+    // Kinds are listed in the order that they first appear.
+    if kind == first_ids.size {
+      listing = @listings().get(kind) else fail blocks.damaged(@file)
+      first_ids[listing.kind] = @summary.first_id + position
+    }
+  }
+
+  first_ids
 }
 
 pub fn Segment.listings(self) -> [Listing] { @directory.indexes }
 
 pub fn Segment.index(self, listing: Listing) -> Index {
-  blocks.read_at<Index>(@file, listing.at, listing.checksum)
+  index = blocks.read_at<Index>(@file, listing.at, listing.checksum)
+  if listing.checksum is none and index.ids.first() != @first_ids.get(listing.kind) {
+    fail blocks.damaged(@file)
+  }
+
+  index
 }
 
 pub fn Segment.timeline(self) -> Timeline {
