@@ -43,10 +43,6 @@ pub proof fn follows_next(
   require session.is_empty() or next.mark.is_after(session[session.size - 1].mark)
   claim has_followed(after, session + [next], limit)
 
-  prove is_in_order(session)
-  prove comes_next(next, session)
-  prove is_in_order(session + [next])
-
   stays_sound(before, after, session, next, limit)
   stays_complete(before, after, session, next, limit)
 }

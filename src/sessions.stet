@@ -60,8 +60,6 @@ pub fn Splitter.observe(edit self, query: Query, signal: Signal, edit finished: 
   if signal.is_end { @finish(console, :ended(mark), edit finished) }
 
   spec change = Change { before: waited, after: @open.get(console), added: finished[idled.size..] }
-  prove has_joined(waited, joined, query, signal)
-  prove has_closed(change, joined, signal)
   prove every past: Past {
     if past.history.can_take(signal) and (old self).has_split(query, past) {
       @has_split(query, past.with_event(signal, finished[(old finished).size..]))
@@ -69,7 +67,6 @@ pub fn Splitter.observe(edit self, query: Query, signal: Signal, edit finished: 
   } by {
     now = past.until(mark.time, idled[(old finished).size..])
     event_agrees(change, joined, now.saved, query, now.history, signal)
-    prove now.saved + change.added == past.saved + finished[(old finished).size..]
   }
 }
 

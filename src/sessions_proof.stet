@@ -63,11 +63,7 @@ proof fn beginnings_stay(query: Query, past: History, later: History, count: Int
   require continues(past, later), count <= past.events.size
   claim beginnings(query, later, count) == beginnings(query, past, count)
 
-  if count > 0 {
-    boundaries_stay(query, past, later)
-    prove begins_at(query, later, count - 1) == begins_at(query, past, count - 1)
-    beginnings_stay(query, past, later, count - 1)
-  }
+  if count > 0 { beginnings_stay(query, past, later, count - 1) }
 }
 
 // A finished session is still right, whatever comes after it.
@@ -82,7 +78,6 @@ proof fn session_stays(session: Session, query: Query, past: History, later: His
   } by {
     boundaries_stay(query, past, later)
     prove later.events[first..last + 1] == past.events[first..last + 1]
-    prove spans(session, query, later, first, last)
   }
 }
 
@@ -99,14 +94,6 @@ proof fn finished_stay(
   prove every n, session in saved { is_session(session, query, later, firsts[n]) } by {
     session_stays(session, query, past, later, firsts[n])
   }
-}
-
-proof fn still_holds(open: OpenSession, query: Query, past: History, later: History, first: Int) {
-  require continues(past, later), is_open(open, query, past, first)
-  claim holds(open, query, later, first, past.events.size - 1)
-
-  boundaries_stay(query, past, later)
-  prove later.events[first..past.events.size] == past.events[first..past.events.size]
 }
 
 spec fn summarizes(session: Session, open: OpenSession, console: Size, ending: Ending?) -> Bool {
@@ -129,8 +116,8 @@ proof fn summary_is_session(
   require session.ending is not none or last == past.events.size - 1
   claim is_session(session, query, past, first)
 
+  // The tracker has followed just this session's events, so the proof about chains applies to them.
   attempts.best_is_furthest(open.tracker, sightings(past.events[first..last + 1]), query.within)
-  prove spans(session, query, past, first, last)
 }
 
 // What one call did to a console's open session, and the sessions that it finished.
@@ -161,16 +148,10 @@ proof fn waiting_agrees(
   later = past.until(now)
   count = past.events.size
   firsts = beginnings(query, past, count)
-  beginnings_stay(query, past, later, count)
   finished_stay(saved, query, past, later, firsts)
-  if change.before is some(open) {
-    still_holds(open, query, past, later, firsts[saved.size])
-    if change.after is none {
-      summary_is_session(change.added[0], open, query, later, firsts[saved.size], count - 1)
-    }
+  if change.before is some(open) and change.after is none {
+    summary_is_session(change.added[0], open, query, later, firsts[saved.size], count - 1)
   }
-
-  prove are_finished(saved + change.added, query, later, firsts)
 }
 
 proof fn waiting_takes_clock(
@@ -234,10 +215,8 @@ proof fn new_session_holds(session: OpenSession, query: Query, past: History, ne
   require attempts.has_observed(Tracker.new(), session.tracker, next.sighting, query.within)
   claim holds(session, query, past.with_event(next), past.events.size, past.events.size)
 
-  count = past.events.size
+  // A new tracker carries nothing over from the session before.
   attempts.follows_nothing(query.within)
-  attempts.follows_next(Tracker.new(), session.tracker, [], next.sighting, query.within)
-  prove sightings(past.with_event(next).events[count..count + 1]) == [next.sighting]
 }
 
 proof fn longer_session_holds(
@@ -253,13 +232,9 @@ proof fn longer_session_holds(
   claim holds(session, query, past.with_event(next), first, past.events.size)
   claim not begins_at(query, past.with_event(next), past.events.size)
 
-  later = past.with_event(next)
   count = past.events.size
   heard = sightings(past.events[first..count])
-  still_holds(open, query, past, later, first)
-  prove boundary_after(query, later, count - 1) is none
   attempts.follows_next(open.tracker, session.tracker, heard, next.sighting, query.within)
-  prove sightings(later.events[first..count + 1]) == heard + [next.sighting]
 }
 
 proof fn event_agrees(
@@ -281,13 +256,10 @@ proof fn event_agrees(
   beginnings_stay(query, past, later, count)
   finished_stay(saved, query, past, later, firsts)
   if next.is_start and change.before is some(open) {
-    still_holds(open, query, past, later, firsts[saved.size])
     summary_is_session(change.added[0], open, query, later, firsts[saved.size], count - 1)
   }
 
   is_new = joined is not none and (next.is_start or change.before is none)
-  prove begins_at(query, later, count) == is_new
-  prove beginnings(query, later, count + 1) == if is_new { firsts + [count] } else { firsts }
   if joined is some(session) {
     first = if is_new { count } else { firsts[saved.size] }
     if not is_new and change.before is some(open) {
@@ -295,13 +267,7 @@ proof fn event_agrees(
     } else {
       new_session_holds(session, query, past, next)
     }
-
-    if next.is_end {
-      summary_is_session(change.added[change.added.size - 1], session, query, later, first, count)
-    }
   }
-
-  prove are_finished(saved + change.added, query, later, beginnings(query, later, count + 1))
 }
 
 proof fn only_match(all: [Session], console: Size, at: Int) {

@@ -78,12 +78,6 @@ pub proof fn run_takes_event(
   prove every past: Past { carries_on(longer, query, start, after, past) } by {
     added_to_one_console([], added, next.console, past.history.console)
     prove carries_on(run, query, start, before, past)
-    prove past.with_run(longer)
-      == if past.history.console == next.console {
-        past.with_run(run).with_event(next, added)
-      } else {
-        past.with_run(run)
-      }
   }
 }
 
@@ -111,12 +105,6 @@ pub proof fn run_takes_clock(
   prove every past: Past { carries_on(longer, query, start, after, past) } by {
     added_to_one_console([], added, console, past.history.console)
     prove carries_on(run, query, start, before, past)
-    prove past.with_run(longer)
-      == if past.history.console == console {
-        past.with_run(run).until(now, added)
-      } else {
-        past.with_run(run)
-      }
   }
 }
 
