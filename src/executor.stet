@@ -48,6 +48,12 @@ pub fn catch_up(edit store: Store, name: Name) -> ignorable ProofOnly<Run> {
     )
   }
 
+  // The next run carries on from the store's last event, with the same question.
+  claim if succeeds {
+    store.manifest.queries[name].next_id == store.manifest.event_count()
+      and store.manifest.queries[name].query == old store.manifest.queries[name].query
+  }
+
   // The log loses nothing, and what it has gained is durable.
   claim if succeeds {
     store.manifest.queries[name].log_size >= old store.manifest.queries[name].log_size

@@ -22,7 +22,10 @@ pub fn add(edit store: Store, take input: io.Reader, now: Moment) -> Added {
   }
 
   claim if succeeds and result is :events(_) { Batch.finish returned _ }
-  claim if succeeds and result is :repeated { identical(store.manifest, old store.manifest) }
+  claim if succeeds and result is :repeated {
+    identical(store.manifest, old store.manifest)
+      and any console in store.manifest.consoles { not console.receipts.is_empty() }
+  }
 
   before = copy store.manifest
   var batch = Batch.new(store), hash = sha256.Sha256.new(), line_number = 0
@@ -63,6 +66,14 @@ pub fn add(edit store: Store, take input: io.Reader, now: Moment) -> Added {
 // learn that a board has hung, since it sends nothing.
 pub fn seal(edit store: Store, console_names: [Text], until: Moment, now: Moment) {
   claim no_clock_goes_back(old store.manifest.consoles, store.manifest.consoles)
+
+  // A seal of every console works unless it's in the future, and one that's refused changes
+  // nothing.
+  claim if console_names.is_empty() and until <= now {
+    succeeds and every console in store.manifest.consoles { console.clock >= until }
+  }
+
+  claim if fails { identical(store.manifest, old store.manifest) }
 
   if until > now {
     fail Refused { reason: "{time.format(until)} is in the future" }
