@@ -18,7 +18,8 @@
 4. A session that's still open is pending, and a finished one never changes. The answer doesn't
    depend on how the events were batched, or on when the query was run.
 5. What a command has acknowledged survives a crash, and a retry stores nothing twice.
-6. A damaged file is reported, and never turned into a wrong answer.
+6. A damaged file is reported, and never turned into a wrong answer. That includes a whole block or
+   file that's in the wrong place.
 
 ## Other rules that a user would notice
 - Times are kept to the microsecond. A console's events with the same time keep the order they were
@@ -39,6 +40,9 @@
 - The reason for a stop is the first thing after that attempt's last step: a disqualifying event
   (even past the time limit), the next step coming too late, or else how the session finished.
 - A place's examples are its latest sessions. Shares are rounded down.
+- An example's events are shown in the order they came. "Last heard" is the session's last event,
+  apart from an end event.
+- A missing segment or log is a failed read, with exit code 2.
 - `sessions` prints the finished ones in the order they were saved, and then the pending ones.
 - A query can't be changed, only dropped and defined again. Dropping a missing one succeeds.
 - `init` refuses a folder that holds other files, and leaves an existing store and its segment size
