@@ -471,6 +471,18 @@ test "a misplaced index is reported in a segment from the first release too" wit
   })
 }
 
+test "a misplaced timeline is reported in a segment from the first release" with scenarios {
+  with_first_store(() => {
+    var broken = blocks_of(store_file(2))
+    broken[4] = blocks_of(store_file(4))[4]
+    write_file(store_file(2), broken.join([]))
+
+    _ = howfar("define fresh", `{"session": {"idle": "5s"}, "steps": ["login"], "within": "9s"}`)
+    damaged = CommandResult { exit_code: 3, stderr: "howfar: {store_file(2)} is damaged\n" }
+    for command in ["check", "run fresh"] { expect run_command("db {command}") == damaged }
+  })
+}
+
 test "a missing file is reported, and a missing log isn't begun again" with scenarios {
   path = store_file(each(1..6))
   with_boots(() => {
