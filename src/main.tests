@@ -393,24 +393,34 @@ test "a damaged file is reported, and never changes an answer" (position: u16, i
   })
 }
 
+// Writes each of the store's blocks over each of this file's.
+fn expect_misplaced_blocks_noticed(path: Str) {
+  answers = right_answers()
+  all_blocks = List.filled_by(6, n => blocks_of(store_file(n))).join([])
+  own = blocks_of(path)
+  for place, block in own {
+    for other in all_blocks {
+      // The manifest has no blocks after it that a change of size would break.
+      if other == block or (other.size != block.size and own.size > 1) { continue }
+
+      var broken = copy own
+      broken[place] = other
+      expect_damage_noticed(path, broken.join([]), answers)
+    }
+  }
+}
+
 test "any block that's written over another is reported" with scenarios {
   set_time_limit(120s)
   path = store_file(each(0..6))
-  with_boots(() => {
-    answers = right_answers()
-    all_blocks = List.filled_by(6, n => blocks_of(store_file(n))).join([])
-    own = blocks_of(path)
-    for place, block in own {
-      for other in all_blocks {
-        // The manifest has no blocks after it that a change of size would break.
-        if other == block or (other.size != block.size and own.size > 1) { continue }
+  with_boots(() => expect_misplaced_blocks_noticed(path))
+}
 
-        var broken = copy own
-        broken[place] = other
-        expect_damage_noticed(path, broken.join([]), answers)
-      }
-    }
-  })
+test "any block that's written over another is reported in the first release's files"
+    with scenarios {
+  set_time_limit(120s)
+  path = store_file(each(0..6))
+  with_first_store(() => expect_misplaced_blocks_noticed(path))
 }
 
 test "a segment of another store is reported" with scenarios {
