@@ -109,7 +109,7 @@ pub fn Segment.open(path: Path, summary: Summary) -> Segment {
 
 fn Segment.find_first_ids(self) -> Map<Name, Size> {
   var first_ids = Map<Name, Size>()
-  for position, kind in @timeline().kinds {
+  for position, kind in @read_timeline().kinds {
     // Kinds are listed in the order that they first appear.
     if kind == first_ids.size {
       listing = @listings().get(kind) else fail blocks.damaged(@file)
@@ -132,7 +132,33 @@ pub fn Segment.index(self, listing: Listing) -> Index {
 }
 
 pub fn Segment.timeline(self) -> Timeline {
+  timeline = @read_timeline()
+  if @directory.timeline_checksum is none and not @agrees_with(timeline) {
+    fail blocks.damaged(@file)
+  }
+
+  timeline
+}
+
+fn Segment.read_timeline(self) -> Timeline {
   blocks.read_at<Timeline>(@file, @directory.timeline_at, @directory.timeline_checksum)
+}
+
+// Without its checksum, only the indexes can tell a timeline from another segment's.
+fn Segment.agrees_with(self, timeline: Timeline) -> Bool {
+  for kind, listing in @listings() {
+    index = @index(listing)
+    for at, id in index.ids {
+      position = id - @summary.first_id
+      if timeline.kinds.get(position) != kind
+          or timeline.consoles[position] != index.consoles[at]
+          or timeline.times[position] != index.times[at] {
+        return false
+      }
+    }
+  }
+
+  timeline.kinds.size == @summary.count
 }
 
 // Reads all of its events, in order.
