@@ -503,6 +503,20 @@ test "a missing file is reported, and a missing log isn't begun again" with scen
   })
 }
 
+test "an older manifest doesn't cost the only copy of the events" with scenarios {
+  with_store(() => {
+    _ = howfar("add", lines("a", "on@0"))
+    older = contents_of("db/manifest")
+    _ = howfar("add", lines("a", "rom@1"))  // Its segment replaces the first.
+    newer = contents_of("db/manifest")
+
+    write_file("db/manifest", older)
+    _ = run_command("db run mistyped")
+    write_file("db/manifest", newer)
+    expect howfar("events") == lines("a", "on@0 rom@1")
+  })
+}
+
 // Every command that writes, and one that reads.
 table Action | arguments: Str {
   add        | "db add more"
