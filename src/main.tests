@@ -545,6 +545,44 @@ test "seal, define, run and drop are all or nothing" with scenarios {
   with_inputs(() => check_all_or_nothing(action.arguments, reads: state_commands))
 }
 
+fn numbered_files() -> List<List<u8>?> {
+  List.filled_by(20, n => read_file_bytes(store_file(n + 1)))
+}
+
+test "no command changes a file while the manifest is plainly the wrong one" with scenarios {
+  action = each(Action.all)
+  with_inputs(() => {
+    older = contents_of("db/manifest")
+    match each(0..3) {
+      0 => _ = howfar("add", lines("b", "x@2"))  // This merges its last segment away.
+      1 => for command in ["drop boot", "define boot query"] { _ = howfar(command) }
+      else => {
+        // Another store, which has used more numbers.
+        _ = run_command("twin init")
+        for second in 0..8 { _ = run_command("twin add", input: line("a", second, "x")) }
+      }
+    }
+
+    write_file("db/manifest", read_file_bytes("twin/manifest") else older)
+    files = numbered_files()
+    answer = run_command(action.arguments)
+    expect numbered_files() == files
+    if action is not :read {
+      expect answer.exit_code == 2 and answer.stderr.ends_with(".blocks: no such file or folder\n")
+    }
+  })
+}
+
+test "a query whose log is lost can still be dropped and defined again" with scenarios {
+  with_boots(() => {
+    expected = howfar("run boot")
+    remove_file(store_file(1))
+    expect howfar("drop boot") == ""
+    _ = howfar("define boot", boot_query)
+    expect howfar("run boot") == expected
+  })
+}
+
 test "two commands at once act as if one ran after the other" with scenarios {
   set_time_limit(300s)
   first = each(Action.all)
