@@ -42,7 +42,9 @@
 - A place's examples are its latest sessions. Shares are rounded down.
 - An example's events are shown in the order they came. "Last heard" is the session's last event,
   apart from an end event.
-- A missing segment or log is a failed read, with exit code 2.
+- A missing segment or log is a failed read, with exit code 2. If the folder also has a numbered
+  file that the manifest doesn't name, the manifest may be the wrong one, so every command that
+  writes fails that way and changes nothing. Put the right manifest back, or move those files away.
 - `sessions` prints the finished ones in the order they were saved, and then the pending ones.
 - A query can't be changed, only dropped and defined again. Dropping a missing one succeeds.
 - `init` refuses a folder that holds other files, and leaves an existing store and its segment size

@@ -83,9 +83,8 @@ pub fn Manifest.select_consoles(self, names: [Text]) -> Set<Size> {
   numbers
 }
 
-fn Manifest.has_file(self, number: Size) -> Bool {
-  @segments.any(summary => summary.file == number)
-    or @queries.any((_, saved) => saved.log_file == number)
+fn Manifest.files(self) -> Set<Size> {
+  Set.of(@segments.map(summary => summary.file) + @queries.map((_, saved) => saved.log_file))
 }
 
 // An open store, which holds its lock.
@@ -119,13 +118,15 @@ fn open(folder: Path, shared: Bool) -> Store {
 // Lets `work` change the store, and commits that unless it fails.
 pub fn change<R: Owned, E>(folder: Path, work: fn(edit Store) -> R fails E) -> R {
   var store = open(folder, shared: false)
+  store.check_manifest_fits()
   store.remove_files(number => number >= store.manifest.next_file)
   answer = work(edit store)
 
   // The manifest is saved even if it's the same, since the last command may have been killed before
   // it was durable. Until it is, a power cut can bring back an older one, which needs its files.
   save_manifest(folder, store.manifest)
-  store.remove_files(number => not store.manifest.has_file(number))
+  named = store.manifest.files()
+  store.remove_files(number => not named.has(number))
   answer
 }
 
@@ -139,11 +140,23 @@ fn save_manifest(folder: Path, manifest: Manifest) {
   io.save("{folder}/manifest", contents)
 }
 
+// A crash can leave files that the manifest doesn't name, but never loses one that it does. With
+// both, the manifest may be an older one, and those files the only copy of the events.
+fn Store.check_manifest_fits(self) {
+  named = @manifest.files()
+  present = @list_files()
+  if not named.has_all(present) and named.difference(present).keys().first() is some(missing) {
+    fail io.error(@path(missing), :missing)
+  }
+}
+
+fn Store.list_files(self) -> Set<Size> {
+  Set.of(io.list_names(@folder).filter_map(name => file_number(name)))
+}
+
 fn Store.remove_files(self, is_garbage: fn(Size) -> Bool) {
-  for name in io.list_names(@folder) {
-    if file_number(name) is some(number) and is_garbage(number) {
-      io.remove("{@folder}/{name}", durable: false)
-    }
+  for number in @list_files() {
+    if is_garbage(number) { io.remove(@path(number), durable: false) }
   }
 }
 
