@@ -75,6 +75,13 @@ test "a batch with a bad line adds nothing, even after whole segments of it" wit
   })
 }
 
+test "a refused batch gives its disk space back" with scenarios {
+  with_store(() => {
+    _ = refusal("add", lines("a", "x@6 x@7 x@8 x@9 x@10 x@1"))
+    expect read_file_bytes(store_file(1)) is none
+  })
+}
+
 test "small batches are merged, and the files that they leave are removed" with scenarios {
   with_machine(() => {
     _ = howfar("init")
