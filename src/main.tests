@@ -1,7 +1,7 @@
 // These tests run the real main on a simulated machine.
 import server/scenarios {
-  CommandResult, check_all_or_nothing, check_concurrent, read_file, read_file_bytes, remove_file,
-  run_command, write_file,
+  CommandResult, check_all_or_nothing, check_concurrent, main_host, read_file, read_file_bytes,
+  remove_file, run_command, write_file,
 }
 import ./bench { Bench }
 import ./helpers { at, howfar, line, lines, refusal }
@@ -554,6 +554,17 @@ test "seal, define, run and drop are all or nothing" with scenarios {
 
 fn numbered_files() -> List<List<u8>?> {
   List.filled_by(20, n => read_file_bytes(store_file(n + 1)))
+}
+
+test "an add that fills the disk before its commit leaves no files" with scenarios {
+  with_boots(() => {
+    files = numbered_files()
+    room = each(0..12) * 100
+    main_host().edit_disk((edit disk) => disk.free_bytes = room)
+    answer = run_command("db add", input: List.filled_by(50, n => line("c", n, "x")).join(""))
+    expect answer.exit_code == 2 and answer.stderr.ends_with(".blocks: the disk is full\n")
+    expect numbered_files() == files
+  })
 }
 
 test "no command changes a file while the manifest is plainly the wrong one" with scenarios {
