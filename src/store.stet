@@ -119,8 +119,13 @@ fn open(folder: Path, shared: Bool) -> Store {
 pub fn change<R: Owned, E>(folder: Path, work: fn(edit Store) -> R fails E) -> R {
   var store = open(folder, shared: false)
   store.check_manifest_fits()
-  store.remove_files(number => number >= store.manifest.next_file)
-  answer = work(edit store)
+  first_new = store.manifest.next_file
+  store.remove_files(number => number >= first_new)
+  answer = work(edit store) catch failure {
+    // The first failure is the one to report, and the next command removes whatever this can't.
+    store.remove_files(number => number >= first_new) catch _ {}
+    fail failure
+  }
 
   // The manifest is saved even if it's the same, since the last command may have been killed before
   // it was durable. Until it is, a power cut can bring back an older one, which needs its files.
