@@ -1,7 +1,7 @@
 // These tests run the real main on a simulated machine.
 import server/scenarios {
   CommandResult, check_all_or_nothing, check_concurrent, main_host, read_file, read_file_bytes,
-  remove_file, run_command, write_file,
+  remove_file, run_command, write_file, start_command, move_clock, wait,
 }
 import ./bench { Bench }
 import ./helpers { at, howfar, line, lines, refusal }
@@ -118,6 +118,20 @@ test "add is all or nothing" with scenarios {
     _ = howfar("add", lines("a", "on@0"))
     write_file("in", lines("a", each("x@0", "x@1 x@2 x@3 x@4 x@5")))
     check_all_or_nothing("db add in", reads: ["db events", "db status"])
+  })
+}
+
+test "a stream that stays open for days isn't in the future" with scenarios {
+  with_store(() => {
+    adding = start_command("db add")
+    adding.type_text(line("a", Clock.now().seconds(), "on"))
+    wait(1s)
+    later = Clock.now() + 48h
+    move_clock(48h)
+    adding.type_text(line("a", later.seconds(), "off"))
+    adding.close_input()
+    expect (adding.wait_for_exit(5s), adding.stderr()) == (some(0), "")
+    expect adding.stdout() == "added 2 events\n"
   })
 }
 

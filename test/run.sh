@@ -34,6 +34,13 @@ diff "$example/report.txt" out
 expect_exit 2 "$PROGRAM" db add missing
 expect_text err 'no such file or folder'
 
+# A store's own output can be piped back into it, even if that's more than a pipe holds.
+"$PROGRAM" copies init
+yes '{"time":"2026-03-01T09:00:00Z","console":"old","kind":"on"}' | head -n 20000 > many
+expect_exit 0 "$PROGRAM" copies add many
+"$PROGRAM" copies events | sed s/old/new/ | expect_exit 0 timeout 20 "$PROGRAM" copies add
+expect_text out 'added 20,000 events'
+
 truncate -s 20 db/00000001.blocks
 expect_exit 3 "$PROGRAM" db check
 expect_text err 'db/00000001.blocks is damaged'
