@@ -135,6 +135,33 @@ test "a stream that stays open for days isn't in the future" with scenarios {
   })
 }
 
+test "a stream's bad line is refused without waiting for the rest" with scenarios {
+  with_store(() => {
+    adding = start_command("db add")
+    adding.type_text(lines("a", "on@0") + "\nU-Boot 2026.01\n")
+    expect adding.wait_for_exit(5s) == 1
+    expect adding.stderr().starts_with("howfar: line 3: ")
+  })
+}
+
+test "a file and a stream of the same bytes are the same batch" with scenarios {
+  batch = "\u{feff}".repeat(each(0..3))
+    + lines("a", "x@1 y@1").replace("\n", each("\n", "\r\n", "\r\r\n", "\n\n"))
+  with_store(() => {
+    write_file("in", batch)
+    expect howfar("add in") == "added 2 events\n"
+    expect howfar("add", batch) == "these events are already stored\n"
+  })
+}
+
+test "add is all or nothing from a stream too" with scenarios {
+  set_time_limit(120s)
+  with_store(() => {
+    _ = howfar("add", lines("a", "on@0"))
+    check_all_or_nothing("db add", input: lines("a", "x@0"), reads: ["db events", "db status"])
+  })
+}
+
 test "a seal moves clocks forward, and shuts out earlier events" with scenarios {
   with_store(() => {
     _ = howfar("add", lines("a", "on@0") + lines("b", "on@0") + lines("c", "on@50"))
@@ -612,6 +639,21 @@ test "a query whose log is lost can still be dropped and defined again" with sce
     expect howfar("drop boot") == ""
     _ = howfar("define boot", boot_query)
     expect howfar("run boot") == expected
+  })
+}
+
+test "a command that's waiting for its input holds up no other" with scenarios {
+  action = each(Action.all)
+  (command, input) = each(("add", lines("d", "on@0")), ("define third", "{boot_query}"))
+  with_inputs(() => {
+    waiting = start_command("db {command}")
+    waiting.type_text(input)
+    wait(1s)
+    expect start_command(action.arguments).wait_for_exit(5s) == 0
+
+    waiting.close_input()
+    expect waiting.wait_for_exit(5s) == 0
+    expect howfar("check") == "ok\n"
   })
 }
 
