@@ -49,5 +49,8 @@
 - A query can't be changed, only dropped and defined again. Dropping a missing one succeeds.
 - `init` refuses a folder that holds other files, and leaves an existing store and its segment size
   as they are.
-- Commands that write take turns, and wait for readers. So an `add` whose input stays open, or an
-  `events` whose output isn't read, holds the others up.
+- Commands that write take turns, and wait for readers. So an `events` or a `sessions` whose output
+  isn't read holds them up.
+- An `add` from a pipe takes its turn when its input ends, and is judged by the clocks as they are
+  then, so a seal in the meantime can make it too late. Until then it keeps a copy of its input on
+  the store's disk. A line that isn't an event is refused at once.

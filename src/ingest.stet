@@ -1,5 +1,6 @@
 // Adds events to a store. Each console's clock only moves forward, which is what lets a query call
 // a session finished.
+import file_changes
 import io
 import sha256
 import time
@@ -11,9 +12,38 @@ import ./store { ConsoleState, Refused, Store }
 // leaves room for a bench that has the wrong time zone.
 const max_lead = 24h
 
+const write_size = 65_536
+
 // A batch is repeated if it has the same lines as one that's stored, as when a command is run again
 // after a crash.
 pub type Added = events(Size) | repeated
+
+// Waits for all of a batch, before the store is locked. A stream may stay open for days, or come
+// from a command that needs the same store, so it's copied to a file first.
+pub fn receive(folder: Path, take input: io.Reader) -> io.Reader {
+  if input.size() is not none { return input }
+
+  file = file_changes.create_unnamed(folder)
+
+  // Reading the copy drops one byte-order mark and each CR LF, which gives exactly these lines.
+  var buffer = copy "\u{feff}".bytes, line_number = 0
+  input.each_line(line => {
+    line_number += 1
+
+    // The sender hears of a bad line now, and not when the stream ends.
+    if not line.trim().is_empty() { _ = parse_line(line, line_number) }
+
+    buffer.extend(line)
+    buffer.extend("\r\n")
+    if buffer.size >= write_size {
+      file.add(buffer)
+      buffer.clear()
+    }
+  })
+
+  file.add(buffer)
+  file.into_reader()
+}
 
 // Adds every event of the input, or none of them.
 pub fn add(edit store: Store, take input: io.Reader, now: Moment) -> Added {
@@ -42,7 +72,7 @@ pub fn add(edit store: Store, take input: io.Reader, now: Moment) -> Added {
     // A repeated batch looks late, and only its whole digest can tell the two apart.
     if too_late is not none { return }
 
-    event = Event.parse(line) catch e { fail refusal(line_number, e.public_message()) }
+    event = parse_line(line, line_number)
     if event.time > now + max_lead {
       fail refusal(line_number, "{time.format(event.time)} is more than a day in the future")
     }
@@ -82,6 +112,10 @@ pub fn seal(edit store: Store, console_names: [Text], until: Moment, now: Moment
   for number in store.manifest.select_consoles(console_names) {
     store.manifest.consoles[number].advance(until)
   }
+}
+
+fn parse_line(line: [u8], line_number: Int) -> Event {
+  Event.parse(line) catch e { fail refusal(line_number, e.public_message()) }
 }
 
 fn refusal(line_number: Int, reason: Str) -> Refused {

@@ -64,8 +64,12 @@ fn execute(folder: Path, command: Command) {
 }
 
 fn add_events(folder: Path, file: Path?) {
-  added =
-    store.change(folder, (edit db) => ingest.add(edit db, io.reader_or_stdin(file), Clock.now()))
+  store.check_exists(folder)
+  var input: io.Reader? = ingest.receive(folder, io.reader_or_stdin(file))
+  added = store.change(folder, (edit db) => {
+    ingest.add(edit db, input.take() else panic("a change runs once"), Clock.now())
+  })
+
   io.write_stdout(match added {
     :events(count) => "added {count.with_noun("event", "events")}\n"
     :repeated => "these events are already stored\n"

@@ -600,10 +600,16 @@ fn numbered_files() -> List<List<u8>?> {
 test "an add that fills the disk before its commit leaves no files" with scenarios {
   with_boots(() => {
     files = numbered_files()
+    batch = List.filled_by(50, n => line("c", n, "x")).join("")
+    write_file("in", batch)
     room = each(0..12) * 100
     main_host().edit_disk((edit disk) => disk.free_bytes = room)
-    answer = run_command("db add", input: List.filled_by(50, n => line("c", n, "x")).join(""))
+    answer = run_command("db add in")
     expect answer.exit_code == 2 and answer.stderr.ends_with(".blocks: the disk is full\n")
+    expect numbered_files() == files
+
+    piped = run_command("db add", input: batch)
+    expect piped.exit_code == 2 and piped.stderr.ends_with(": the disk is full\n")
     expect numbered_files() == files
   })
 }

@@ -3,6 +3,7 @@
 // manifest. So each command takes effect whole or not at all, and there's nothing to repair after a
 // crash.
 import bytes { Bytes }
+import file_changes
 import file_trees
 import io
 import ./blocks
@@ -106,11 +107,14 @@ pub fn create(folder: Path, segment_size: Size) {
 
 pub fn open_to_read(folder: Path) -> Store { open(folder, shared: true) }
 
-fn open(folder: Path, shared: Bool) -> Store {
+pub fn check_exists(folder: Path) {
   if not io.exists("{folder}/manifest") {
     fail Refused { reason: "there's no store in that folder; `init` makes one" }
   }
+}
 
+fn open(folder: Path, shared: Bool) -> Store {
+  check_exists(folder)
   lock = io.lock("{folder}/", shared: shared)
   Store { folder, lock, manifest: read_manifest(folder) }
 }
@@ -119,6 +123,8 @@ fn open(folder: Path, shared: Bool) -> Store {
 pub fn change<R: Owned, E>(folder: Path, work: fn(edit Store) -> R fails E) -> R {
   var store = open(folder, shared: false)
   store.check_manifest_fits()
+  _ = file_changes.remove_temps(folder)
+
   first_new = store.manifest.next_file
   store.remove_files(number => number >= first_new)
   answer = work(edit store) catch failure {
