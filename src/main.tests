@@ -82,6 +82,13 @@ test "a refused batch gives its disk space back" with scenarios {
   })
 }
 
+test "long kinds count toward a segment's size" with scenarios {
+  with_store(() => {
+    _ = howfar("add", List.filled_by(3, n => line("a", n, "{n}".repeat(1000))).join(""))
+    expect howfar("status").starts_with("3 events in 3 segments\n")
+  })
+}
+
 test "small batches are merged, and the files that they leave are removed" with scenarios {
   with_machine(() => {
     _ = howfar("init")
