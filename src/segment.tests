@@ -28,6 +28,16 @@ test "rows read back, together and one at a time" (events: List<(u8, Moment, Kin
   for position, row in rows { expect segment.find_rows([100 + position]).values() == [row] }
 }
 
+test "a row's weight accounts for what it adds to a segment" (row: Row, repeats: u8) {
+  times = Int(repeats) + 1
+  large = Row { ..row, kind: row.kind.repeat(times), fields: row.fields.repeat(times) }
+  (contents, summary) = encode([large], file: 1, first_id: 0)
+  (least, _) = encode([Row { ..row, kind: "k", fields: "" }], file: 1, first_id: 0)
+
+  // The two lengths and the two checksums may each take a few more bytes.
+  expect contents.size - least.size <= summary.weight + 12
+}
+
 test "an index holds only its own kind" {
   segment = Segment.open("segment", saved(sample()))
   expect segment.listings().map(listing => segment.index(listing).ids) == [[100, 102], [101]]
