@@ -12,8 +12,9 @@ import ./event { Name }
 // An event whose console has been replaced by its number.
 pub data Row { console: Size, time: Moment, kind: Name, fields: Text }
 
-// Roughly the bytes that it takes in a segment.
-pub fn Row.weight(self) -> Size { 24 + @fields.size }
+// Roughly the bytes that it takes in a segment. Many rows share a short kind, but a long one may
+// well be this row's alone.
+pub fn Row.weight(self) -> Size { max(24, @kind.size) + @fields.size }
 
 // What the manifest knows of a segment.
 pub data Summary {
