@@ -89,6 +89,14 @@ test "long kinds count toward a segment's size" with scenarios {
   })
 }
 
+test "consoles whose names aren't Unicode aren't taken for one console" with scenarios {
+  with_store(() => {
+    batch =
+      lines("X", "on@0").replace("X", `tty\udc80`) + lines("X", "rom@1").replace("X", `tty\udc81`)
+    expect refusal("add", batch) == `line 1: "console": has half a surrogate pair`
+  })
+}
+
 test "small batches are merged, and the files that they leave are removed" with scenarios {
   with_machine(() => {
     _ = howfar("init")
