@@ -18,6 +18,17 @@ test "any names and text read back" (console: Name, kind: Name, message: Text?, 
   expect Event.parse(event.json()) == event
 }
 
+test "a console's name is kept exactly, or refused if it isn't Unicode" {
+  pieces = ["a", `\ufffd`, `\ud83d`, `\ude00`, `\\ud83d`]
+  name = `"` + pieces[each(0..5)] + pieces[each(0..5)] + `"`
+  line = `{"time":"2020-03-01T09:00:00Z","kind":"k","text":"\udc80","console":` + name + "}"
+  if json.has_lone_surrogate(name) {
+    expect problem(line).contains("surrogate")
+  } else {
+    expect json.normalize(json.quote(Event.parse(line).console)) == json.normalize(name)
+  }
+}
+
 test "a line that isn't an event is refused" {
   expect problem(`[]`).contains("object")
   expect problem(`{"console":"a","kind":"k"}`).contains("time")
