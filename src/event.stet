@@ -28,7 +28,7 @@ pub fn Event.parse(line: [u8]) -> Event {
 
   Event {
     time: read_time(document.at("time")),
-    console: read_name(document.at("console")),
+    console: read_console(document.at("console")),
     kind: read_name(document.at("kind")),
     fields,
   }
@@ -36,6 +36,16 @@ pub fn Event.parse(line: [u8]) -> Event {
 
 fn read_time(node: json.Node) -> Moment {
   time.parse(node.text()) else fail node.error("must be a time such as 2026-03-01T09:00:00.250Z")
+}
+
+// Any half of a surrogate pair reads as U+FFFD, which would make two consoles into one.
+fn read_console(node: json.Node) -> Name {
+  name = read_name(node)
+  if not name.is_ascii() and json.has_lone_surrogate(node.json()) {
+    fail node.error("has half a surrogate pair")
+  }
+
+  name
 }
 
 pub fn read_name(node: json.Node) -> Name {
