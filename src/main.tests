@@ -190,6 +190,15 @@ test "a seal moves clocks forward, and shuts out earlier events" with scenarios 
   })
 }
 
+test "a leap second shuts out no later event" with scenarios {
+  event = lines("a", "x@0")
+  with_store(() => {
+    _ = howfar("add", event.replace(at(0), "2016-12-31T23:59:60.7Z"))
+    _ = howfar("seal 2016-12-31T23:59:60.8Z")
+    expect howfar("add", event.replace(at(0), "2017-01-01T00:00:00.1Z")) == "added 1 event\n"
+  })
+}
+
 const boot_query = `
   {"session": {"start": ["on"], "end": ["off"], "idle": "100s"},
    "steps": ["rom", "kernel", "login"], "within": "30s", "disqualify": ["panic"]}
