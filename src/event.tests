@@ -29,6 +29,21 @@ test "a console's name is kept exactly, or refused if it isn't Unicode" {
   }
 }
 
+test "times keep their order around a leap second" (first: u8, second: u8) {
+  (zone, seconds) = each(
+    ("Z", ["2016-12-31T23:59:59", "2016-12-31T23:59:60", "2017-01-01T00:00:00"]),
+    ("+01:00", ["1969-07-01 00:59:59", "1969-07-01 00:59:60", "1969-07-01 01:00:00"]),
+  )
+  var moments = List<Moment>()
+  for whole in seconds {
+    for fraction in ["{first}", "{second}"].sorted() {
+      moments.push(read_time(json.parse(json.quote("{whole}.{fraction}{zone}")).root()))
+    }
+  }
+
+  expect moments.is_sorted()
+}
+
 test "a line that isn't an event is refused" {
   expect problem(`[]`).contains("object")
   expect problem(`{"console":"a","kind":"k"}`).contains("time")
