@@ -23,7 +23,7 @@
 
 ## Other rules that a user would notice
 - Times are kept to the microsecond. A console's events with the same time keep the order they were
-  added in.
+  added in. All of a leap second counts as the first instant of the next second.
 - An event more than a day ahead of this machine's clock is refused, and so is a seal that's ahead of
   it at all. Either would shut a console out until that time, and neither can be undone.
 - A seal covers only the consoles that the store already knows, and never moves a clock back. An

@@ -5,6 +5,25 @@ import time
 
 pub type Name = Text where not it.is_empty()
 
+// A time in RFC 3339, as an event or a seal gives it.
+pub data Stamp { moment: Moment }
+
+pub Stamp is Shown {
+  fn text(self) -> Text { time.format(@moment) }
+}
+
+pub Stamp is FromText {
+  misfit = "must be a time such as 2026-03-01T09:00:00.250Z"
+
+  fn read(text: Str) -> Stamp? {
+    moment = try time.parse(text)
+
+    // A leap second is parsed as the next second, so its fraction would overtake later times.
+    is_leap = text.slice(17, 19) == "60"
+    Stamp { moment: if is_leap { Moment.from_seconds(moment.seconds()) } else { moment } }
+  }
+}
+
 pub data Event {
   time: Moment,
   console: Name,
@@ -35,7 +54,8 @@ pub fn Event.parse(line: [u8]) -> Event {
 }
 
 fn read_time(node: json.Node) -> Moment {
-  time.parse(node.text()) else fail node.error("must be a time such as 2026-03-01T09:00:00.250Z")
+  Stamp.read(node.text())?.moment
+    else fail node.error("must be a time such as 2026-03-01T09:00:00.250Z")
 }
 
 // Any half of a surrogate pair reads as U+FFFD, which would make two consoles into one.

@@ -4,7 +4,7 @@ import io
 import json
 import system
 import ./blocks
-import ./event { Name }
+import ./event { Name, Stamp }
 import ./executor
 import ./export
 import ./ingest
@@ -19,7 +19,7 @@ data Options { folder: cli.File, command: Command }
 type Command =
   | init(Init)  // make an empty store
   | add(file: cli.File?)  // store events from JSON Lines, or from standard input
-  | seal(time: Moment, Consoles)  // promise that no more events will come before this time
+  | seal(time: Stamp, Consoles)  // promise that no more events will come before this time
   | define(name: Name, file: cli.File?)  // save a query from JSON, or from standard input
   | run(name: Name, Run)  // bring a query up to date, and report how far sessions got
   | sessions(name: Name)  // print the sessions of its last run as JSON Lines
@@ -50,8 +50,10 @@ fn execute(folder: Path, command: Command) {
   match command {
     :init(options) => store.create(folder, options.segment_size)
     :add(file) => add_events(folder, file?.path())
-    :seal(until, options) =>
-      store.change(folder, (edit db) => ingest.seal(edit db, options.console, until, Clock.now()))
+    :seal(until, options) => store.change(
+      folder,
+      (edit db) => ingest.seal(edit db, options.console, until.moment, Clock.now()),
+    )
     :define(name, file) => define_query(folder, name, file?.path())
     :run(name, options) => run_query(folder, name, options.examples)
     :sessions(name) => print_sessions(folder, name)
