@@ -6,11 +6,19 @@ import ./funnel { Tally }
 import ./plan { Plan }
 import ./query { Query }
 import ./session_log
-import ./sessions { Run, Runner, Session }
+import ./sessions { Past, Run, Runner, Session }
 import ./store { Refused, SavedQuery, Store }
 
 // A query can't be changed, since its saved sessions would then be answers to another question.
 pub fn define(edit store: Store, name: Name, query: Query) {
+  // A new query starts with no sessions, from the store's first event.
+  claim if succeeds and not (old store.manifest.queries).has(name) {
+    saved = store.manifest.queries[name]
+    saved.query == query and saved.next_id == 0 and saved.log_size == 0 and every past: Past {
+      if past.is_empty() { saved.splitter.has_split(query, past) }
+    }
+  }
+
   if store.manifest.queries.get(name) is some(saved) {
     if saved.query == query { return }
     fail Refused { reason: "there's already a different query named {name}; drop it first" }
@@ -63,6 +71,13 @@ pub fn catch_up(edit store: Store, name: Name) -> ignorable ProofOnly<Run> {
     after io.File.write_at returned _ { io.File.sync returned _ }
   }
 
+  // The manifest covers all that was written, or the next run would cut those sessions off.
+  claim if succeeds {
+    every io.File.write_at(_, at, block) returned _ {
+      at + block.size <= store.manifest.queries[name].log_size
+    }
+  }
+
   var saved = store.manifest.query(name)
   var log = session_log.open_to_append(store, saved)
   end_id = store.manifest.event_count()
@@ -71,7 +86,8 @@ pub fn catch_up(edit store: Store, name: Name) -> ignorable ProofOnly<Run> {
   for summary in store.manifest.segments_from(saved.next_id) {
     invariant runner.run.clocks.is_empty(),
       log.appended == runner.taken,
-      log.size >= store.manifest.queries[name].log_size
+      log.size >= store.manifest.queries[name].log_size,
+      every io.File.write_at(_, at, block) returned _ { at + block.size <= log.size }
 
     plan.scan(store.segment(summary), saved.next_id, signal => {
       invariant runner.run.clocks.is_empty()

@@ -97,6 +97,11 @@ pub fn add(edit store: Store, take input: io.Reader, now: Moment) -> Added {
 pub fn seal(edit store: Store, console_names: [Text], until: Moment, now: Moment) {
   claim no_clock_goes_back(old store.manifest.consoles, store.manifest.consoles)
 
+  // It promises no more than it was told to, which would finish sessions that are still open.
+  claim every n, console in old store.manifest.consoles {
+    store.manifest.consoles[n].clock <= max(console.clock, until)
+  }
+
   // A seal of every console works unless it's in the future, and one that's refused changes
   // nothing.
   claim if console_names.is_empty() and until <= now {

@@ -53,6 +53,7 @@ pub fn SessionLog.append(edit self, sessions: List<Session>) {
   // A session that's saved is never written over.
   claim before io.File.write_at(_, at, _) { at == old @size }
   claim @size >= old @size
+  claim every io.File.write_at(_, at, block) returned _ { at + block.size <= @size }
 
   if sessions.is_empty() { return }
 
