@@ -542,6 +542,25 @@ test "a log from the first release is protected once its query has run" with sce
   })
 }
 
+// The first release ran "boot" after each of three boots, on a, b and a. So its log has three
+// blocks of one size.
+const first_log = embed "golden/first_log/"
+
+fn with_first_log(scene: fn()) {
+  with_machine(() => {
+    for (name, contents) in first_log { write_file("db/{name}", contents) }
+    scene()
+  })
+}
+
+test "a repeated block in a log from the first release isn't counted twice" with scenarios {
+  with_first_log(() => {
+    [first, second, _] = blocks_of(store_file(1)) else panic("each run saves a block")
+    write_file(store_file(1), first + second + first)
+    expect run_command("db run boot").exit_code == 3
+  })
+}
+
 test "a misplaced index is reported in a segment from the first release too" with scenarios {
   with_first_store(() => {
     answers = right_answers()
