@@ -561,6 +561,27 @@ test "a repeated block in a log from the first release isn't counted twice" with
   })
 }
 
+test "however an old log's blocks are arranged, it's reported or has each session once"
+    with scenarios {
+  order = [each(0..3), each(0..3), each(0..3)]
+  with_first_log(() => {
+    printed = howfar("sessions boot")
+    own = blocks_of(store_file(1))
+    write_file(store_file(1), order.map(n => own[n]).join([]))
+
+    // Runs could have saved b's boot before, between or after a's.
+    if order is [1, 0, 2] | [0, 1, 2] | [0, 2, 1] {
+      expect howfar("run boot").starts_with("3 finished sessions")
+      expect howfar("sessions boot").lines().sorted() == printed.lines().sorted()
+    } else {
+      damaged = CommandResult { exit_code: 3, stderr: "howfar: {store_file(1)} is damaged\n" }
+      for command in ["check", "sessions boot", "run boot"] {
+        expect run_command("db {command}") == damaged
+      }
+    }
+  })
+}
+
 test "a misplaced index is reported in a segment from the first release too" with scenarios {
   with_first_store(() => {
     answers = right_answers()
