@@ -26,7 +26,8 @@ pub fn open_to_append(store: Store, saved: SavedQuery) -> SessionLog {
   log
 }
 
-// This reads only the blocks' headers. It comes first so that no wrong session is ever printed.
+// This comes first so that no wrong session is ever printed. Given the manifest's checksum, it
+// reads only the blocks' headers.
 fn verified(take file: io.File, saved: SavedQuery) -> SessionLog {
   var size: Size = 0, checksum: u32 = 0
   while size < saved.log_size { checksum = chained(checksum, blocks.skip(file, edit size)) }
@@ -35,7 +36,22 @@ fn verified(take file: io.File, saved: SavedQuery) -> SessionLog {
     fail blocks.damaged(file)
   }
 
-  SessionLog { file, size, checksum }
+  log = SessionLog { file, size, checksum }
+  if saved.log_checksum is none { log.check_order() }
+  log
+}
+
+// Without the manifest's checksum, a repeated block still shows, since each console's sessions are
+// saved in the order they began.
+fn SessionLog.check_order(self) {
+  var latest = Map<Size, Size>()
+  @each_session(session => {
+    if latest.get(session.console) is some(id) and session.first.id <= id {
+      fail blocks.damaged(@file)
+    }
+
+    latest[session.console] = session.first.id
+  })
 }
 
 fn chained(earlier: u32, block: u32) -> u32 { crc.crc32c(earlier, block.le_bytes()) }
