@@ -9,6 +9,17 @@
 - **What about an event that arrives late?** It could change a session that's already saved, so it's
   refused. Each console's events have to come in time order, but consoles may lag behind each other.
 - **Is an open session that has reached the last step pending?** Here it is, like any open session.
+- **How is a retry told from a real repeat?** Events have no ids, so here only a whole batch is
+  recognized. An identical line that's sent alone twice is stored once, and a console's latest line
+  that's sent again in another batch is stored twice, and can then satisfy two steps. The
+  alternative is to require a sequence number from each console.
+- **Should an older manifest be refused even if all its files are there?** Here it rolls the store
+  back, and the next command that writes deletes the newer events. Noticing it would take a second
+  record of each commit, which a deliberate restore would have to remove.
+- **Are any stores from the first release in use?** Here they still work, but another query's log or
+  another store's segment could pass in one. The alternative is to refuse them until they're rebuilt.
+- **Should a live stream be stored as it comes?** Here an `add` is one batch, so nothing shows until
+  its input ends, and one bad or late line refuses it all. The alternative is to commit in parts.
 
 ## Rules that must always hold
 1. Each session counts once, at its furthest valid step, so counts never rise along the sequence.
@@ -16,10 +27,11 @@
    with nothing disqualifying among them, and one event never satisfies two steps.
 3. An early failed start never hides a later success.
 4. A session that's still open is pending, and a finished one never changes. The answer doesn't
-   depend on how the events were batched, or on when the query was run.
+   depend on how the events were batched, or on when the query was run, as long as no two batches
+   have just the same lines.
 5. What a command has acknowledged survives a crash, and a retry stores nothing twice.
 6. A damaged file is reported, and never turned into a wrong answer. That includes a whole block or
-   file that's in the wrong place.
+   file that's in the wrong place, apart from the cases in the questions above.
 
 ## Other rules that a user would notice
 - Times are kept to the microsecond. A console's events with the same time keep the order they were
