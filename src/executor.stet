@@ -98,11 +98,7 @@ pub fn catch_up(edit store: Store, name: Name) -> ignorable ProofOnly<Run> {
     log.append(runner.take_finished())
   }
 
-  for number, console in store.manifest.consoles {
-    invariant runner.run.clocks == store.manifest.consoles[..number].map(known => known.clock)
-
-    runner.pass_time(number, console.clock)
-  }
+  for number, console in store.manifest.consoles { runner.pass_time(number, console.clock) }
 
   log.append(runner.take_finished())
   log.sync()
