@@ -1,25 +1,7 @@
 # Notes
 
 ## Open questions about the spec
-- **Does a disqualified attempt keep the steps that it had reached?** Here it does: a boot that
-  reaches the kernel and then panics counts at the kernel, since that's where it stalled. The other
-  reading would count it at no step.
-- **Is there a time limit for each step?** The summary says "time limits", but a query is said to
-  define "an overall time limit". Here there's one, from an attempt's first step to its last.
-- **What about an event that arrives late?** It could change a session that's already saved, so it's
-  refused. Each console's events have to come in time order, but consoles may lag behind each other.
-- **Is an open session that has reached the last step pending?** Here it is, like any open session.
-- **How is a retry told from a real repeat?** Events have no ids, so here only a whole batch is
-  recognized. An identical line that's sent alone twice is stored once, and a console's latest line
-  that's sent again in another batch is stored twice, and can then satisfy two steps. The
-  alternative is to require a sequence number from each console.
-- **Should an older manifest be refused even if all its files are there?** Here it rolls the store
-  back, and the next command that writes deletes the newer events. Noticing it would take a second
-  record of each commit, which a deliberate restore would have to remove.
-- **Are any stores from the first release in use?** Here they still work, but another query's log or
-  another store's segment could pass in one. The alternative is to refuse them until they're rebuilt.
-- **Should a live stream be stored as it comes?** Here an `add` is one batch, so nothing shows until
-  its input ends, and one bad or late line refuses it all. The alternative is to commit in parts.
+None.
 
 ## Rules that must always hold
 1. Each session counts once, at its furthest valid step, so counts never rise along the sequence.
@@ -31,9 +13,19 @@
    have just the same lines.
 5. What a command has acknowledged survives a crash, and a retry stores nothing twice.
 6. A damaged file is reported, and never turned into a wrong answer. That includes a whole block or
-   file that's in the wrong place, apart from the cases in the questions above.
+   file that's in the wrong place, apart from an older manifest and a first-release store (below).
+7. Each chosen session is in exactly one group, so at every step the groups' counts add up to those
+   of `run` with the same choices.
+8. A session's values come only from its own events. A finished one's never change, and don't depend
+   on how events were batched or when the query ran.
+9. Choosing and grouping never change how far a session got, or what a later command reports.
 
 ## Other rules that a user would notice
+- A disqualified attempt keeps the steps that it had reached, so a boot that reaches the kernel and
+  then panics counts at the kernel.
+- A query has one time limit, from an attempt's first step to its last, and none for each step.
+- An open session is pending, even if it has reached the last step.
+- An event that's behind its console's clock is refused, since it could change a saved session.
 - Times are kept to the microsecond. A console's events with the same time keep the order they were
   added in. All of a leap second counts as the first instant of the next second.
 - An event more than a day ahead of this machine's clock is refused, and so is a seal that's ahead of
@@ -41,8 +33,12 @@
 - A seal covers only the consoles that the store already knows, and never moves a clock back. An
   event at exactly the sealed time is still accepted.
 - A batch with the same lines as a stored one adds nothing. It's answered with "already stored", or
-  refused as too late once all its consoles have moved on. Batches that only overlap aren't
-  recognized, so send each line once. Blank lines are skipped.
+  refused as too late once all its consoles have moved on. Blank lines are skipped.
+- Events have no ids, so only a whole batch is recognized as a retry. A line that's sent again in a
+  different batch is a second event, and the two can satisfy two steps. An identical line that's
+  sent alone twice is stored once.
+- An `add` is one batch, even from a live stream. Nothing shows until its input ends, and one bad or
+  late line refuses it all.
 - Any event breaks a silence, even one that no pattern matches. Events between sessions count for
   nothing. A start or an end event may satisfy a step too.
 - An event that disqualifies satisfies no step. A query is refused if that rules out a whole step.
@@ -59,6 +55,10 @@
 - A missing segment or log is a failed read, with exit code 2. If the folder also has a numbered
   file that the manifest doesn't name, the manifest may be the wrong one, so every command that
   writes fails that way and changes nothing. Put the right manifest back, or move those files away.
+- An older manifest whose files are all there rolls the store back, and the next command that writes
+  deletes the newer events.
+- A store from the first release still works, though another query's log or another store's segment
+  could pass in one.
 - `sessions` prints the finished ones in the order they were saved, and then the pending ones.
 - A query can't be changed, only dropped and defined again. Dropping a missing one succeeds.
 - `init` refuses a folder that holds other files, and leaves an existing store and its segment size
@@ -68,3 +68,23 @@
 - An `add` from a pipe takes its turn when its input ends, and is judged by the clocks as they are
   then, so a seal in the meantime can make it too late. Until then it keeps a copy of its input on
   the store's disk. A line that isn't an event is refused at once.
+
+### Choosing and comparing sessions
+- A session's value for `KIND.FIELD`, split at its last dot, is that field in its first event of that
+  kind that has it. Any kind works. Its start and end events count, but not events between sessions
+  or the start that restarts it. Without one it has `(none)`, which differs from `null`.
+- Values compare as in patterns, and print as in step titles.
+- `run`, `sessions` and `compare` cover only the sessions that pass every option: began at or after
+  `--since` and before `--until`, on one of the `--console`s, and with each `--where`'s value. A
+  session is still judged on all its events, and `sessions` takes no value from after the last run.
+- An unknown console is refused. A malformed time, key or value is a bad command line, and so is a
+  key with an empty part, or whose FIELD is `time`, `console` or `kind`. As in a pattern, an object
+  that repeats a name is malformed.
+- `compare` brings the query up to date as `run` does, whatever was chosen. Sessions that agree on
+  every `--by` key form a group, and each step has a row for every group.
+- Groups are ordered key by key, by the bytes of the printed value, with `(none)` last. Control
+  characters print as U+FFFD, so two groups may print alike. They stay apart, in the order of their
+  real bytes.
+- `median` and `slowest` are of the time to a step from the one before, or from when the session
+  began, over the group's finished sessions that reached it. Of two middle times the median is the
+  lower. A time is worked out to the microsecond, and then rounded down to the millisecond.
