@@ -3,11 +3,13 @@ import json
 import random
 import time
 import ./helpers { howfar, refusal }
-import ./model { Question, Sample }
+import ./model { Boot, Question, Sample }
+import ./model_choice
 import ./model_report
 
-// A query in the store, and the lines that `sessions` printed after its last run.
-type Defined { question: Question, printed: List<Text> = [] }
+// A query in the store, with the model's sessions and the lines that `sessions` printed after its
+// last run.
+type Defined { question: Question, boots: List<Boot> = [], printed: List<Text> = [] }
 
 pub type Bench {
   rng: random.Rng,
@@ -108,23 +110,39 @@ fn Bench.run(edit self, name: Str) {
   // Nothing but its own runs changes a query's sessions.
   expect sessions(name) == defined.printed
 
-  var boots = List<model.Boot>()
+  pick = model_choice.random_pick(edit @rng, @events)
+  chosen_before = defined.boots.filter(boot => pick.keeps(boot))
+  expect sessions(name + pick.options()).sorted() == sorted_lines(chosen_before)
+
+  var boots = List<Boot>()
   for console, clock in @clocks {
     own_events = @events.filter(event => event.console == console)
     boots.append(model.sessions(defined.question, own_events, clock))
   }
 
   examples = [0, 1, 2, 1000][@rng.below(4)]
+
+  // The run that does the work makes a choice, which mustn't affect the next.
+  chosen = boots.filter(boot => pick.keeps(boot))
+  expect howfar("run {name} --examples {examples}{pick.options()}")
+    == model_report.text(defined.question, chosen, examples)
   expect howfar("run {name} --examples {examples}")
     == model_report.text(defined.question, boots, examples)
 
   printed = sessions(name)
-  expect printed.sorted() == boots.map(boot => json.encode(boot.record)).sorted()
+  expect printed.sorted() == sorted_lines(boots)
 
   // A finished session keeps its line, and its place among the others.
   finished = defined.printed.filter(text => not text.contains("pending"))
   expect printed.first_items(finished.size) == finished
   defined.printed = printed
+  defined.boots = boots
 }
 
-fn sessions(name: Str) -> List<Text> { howfar("sessions {name}").lines().map(text => "{text}") }
+fn sorted_lines(boots: [Boot]) -> List<Text> {
+  boots.map(boot => json.encode(boot.record)).sorted()
+}
+
+fn sessions(arguments: Str) -> List<Text> {
+  howfar("sessions {arguments}").lines().map(text => "{text}")
+}

@@ -1,6 +1,7 @@
 // Runs saved queries. A run scans only the events that have come since the last one, adds the
 // sessions that have finished to the query's log, and leaves the open ones in the manifest.
 import io
+import ./choice { Choice }
 import ./event { Name }
 import ./funnel { Tally }
 import ./plan { Plan }
@@ -118,8 +119,18 @@ pub fn each_session<E>(store: Store, saved: SavedQuery, handle: fn(Session) fail
   for session in saved.splitter.pending() { handle(session) }
 }
 
-pub fn tally(store: Store, saved: SavedQuery, max_examples: Size) -> Tally {
+// Passes on those that were chosen, in the same order.
+pub fn each_chosen<E>(
+  store: Store,
+  saved: SavedQuery,
+  choice: Choice,
+  handle: fn(Session) fails E,
+) {
+  each_session(store, saved, session => if choice.covers(session) { handle(session) })
+}
+
+pub fn tally(store: Store, saved: SavedQuery, choice: Choice, max_examples: Size) -> Tally {
   var tally = Tally.new(saved.query.steps.size, max_examples)
-  each_session(store, saved, session => tally.add(session))
+  each_chosen(store, saved, choice, session => tally.add(session))
   tally
 }

@@ -4,6 +4,7 @@ import io
 import json
 import system
 import ./blocks
+import ./choice { Choice }
 import ./event { Name, Stamp }
 import ./executor
 import ./export
@@ -11,7 +12,7 @@ import ./ingest
 import ./places
 import ./query { Query }
 import ./report
-import ./store
+import ./store { Manifest }
 
 // Stores events from serial consoles, and finds how far each boot got.
 data Options { folder: cli.File, command: Command }
@@ -21,8 +22,8 @@ type Command =
   | add(file: cli.File?)  // store events from JSON Lines, or from standard input
   | seal(time: Stamp, Consoles)  // promise that no more events will come before this time
   | define(name: Name, file: cli.File?)  // save a query from JSON, or from standard input
-  | run(name: Name, Run)  // bring a query up to date, and report how far sessions got
-  | sessions(name: Name)  // print the sessions of its last run as JSON Lines
+  | run(name: Name, Run, Filters)  // bring a query up to date, and report how far sessions got
+  | sessions(name: Name, Filters)  // print the sessions of its last run as JSON Lines
   | explain(name: Name)  // show which indexes a query reads
   | drop(name: Name)  // remove a query and its sessions
   | events(Consoles)  // print the stored events as JSON Lines
@@ -41,10 +42,28 @@ data Consoles {
   console: List<Text>,  // only this console
 }
 
+data Filters {
+  since: Stamp?,        // only sessions that began at or after this time
+  until: Stamp?,        // only sessions that began before this time
+  console: List<Text>,  // only sessions on this console
+}
+
 Options is cli.Cli { folder as "STORE", command as "COMMAND" }
 Init is cli.Cli { segment_size as "--segment-size BYTES" }
 Run is cli.Cli { examples as "--examples N" }
 Consoles is cli.Cli { console as "--console NAME" }
+
+Filters is cli.Cli {
+  since as "--since TIME", until as "--until TIME", console as "--console NAME"
+}
+
+fn Filters.choice(self, manifest: Manifest) -> Choice {
+  Choice {
+    since: @since?.moment,
+    until: @until?.moment,
+    consoles: if @console.is_empty() { none } else { manifest.select_consoles(@console) },
+  }
+}
 
 fn execute(folder: Path, command: Command) {
   match command {
@@ -55,8 +74,8 @@ fn execute(folder: Path, command: Command) {
       (edit db) => ingest.seal(edit db, options.console, until.moment, Clock.now()),
     )
     :define(name, file) => define_query(folder, name, file?.path())
-    :run(name, options) => run_query(folder, name, options.examples)
-    :sessions(name) => print_sessions(folder, name)
+    :run(name, options, filters) => run_query(folder, name, filters, options.examples)
+    :sessions(name, filters) => print_sessions(folder, name, filters)
     :explain(name) => explain_query(folder, name)
     :drop(name) => drop_query(folder, name)
     :events(options) => print_events(folder, options.console)
@@ -92,19 +111,21 @@ fn drop_query(folder: Path, name: Name) {
 }
 
 // The report is printed only once its sessions are durable.
-fn run_query(folder: Path, name: Name, max_examples: Size) {
+fn run_query(folder: Path, name: Name, filters: Filters, max_examples: Size) {
   io.write_stdout(store.change(folder, (edit db) => {
+    choice = filters.choice(db.manifest)
     executor.catch_up(edit db, name)
     saved = db.manifest.query(name)
-    tally = executor.tally(db, saved, max_examples)
+    tally = executor.tally(db, saved, choice, max_examples)
     report.counts(saved.query, tally) + places.describe(db, saved.query, tally)
   }))
 }
 
-fn print_sessions(folder: Path, name: Name) {
+fn print_sessions(folder: Path, name: Name, filters: Filters) {
   db = store.open_to_read(folder)
   saved = db.manifest.query(name)
-  io.with_stdout(print => executor.each_session(db, saved, session => {
+  choice = filters.choice(db.manifest)
+  io.with_stdout(print => executor.each_chosen(db, saved, choice, session => {
     print(export.line(saved.query, db.manifest.consoles[session.console].name, session))
   }))
 }

@@ -275,6 +275,39 @@ test "sessions are printed as JSON Lines" with scenarios {
   })
 }
 
+test "sessions are chosen by when they began, and judged on all their events" with scenarios {
+  with_boots(() => {
+    expect howfar("run boot --until {at(10)}").starts_with("1 finished session, 1 pending\n")
+    [first, second, pending] =
+      howfar("sessions boot").lines().map(text => "{text}\n") else panic("there are three sessions")
+    expect howfar("sessions boot --until {at(1)}") == first + pending
+    expect howfar("sessions boot --since {at(10)}") == second
+    expect howfar("sessions boot --since {at(10)} --until {at(10)}") == ""
+    expect howfar("sessions boot --console b") == pending
+    expect howfar("sessions boot --console b --console a") == first + second + pending
+    expect howfar("sessions boot --console a --until {at(1)}") == first
+  })
+}
+
+test "an unknown console is refused, and the query stays where it was" with scenarios {
+  command = each("run", "sessions")
+  with_boots(() => {
+    status = howfar("status")
+    expect refusal("{command} boot --console a --console c") == "there's no console named c"
+    expect howfar("status") == status
+  })
+}
+
+test "a malformed choice is a bad command line" with scenarios {
+  command = each("run", "sessions")
+  with_boots(
+    () => for option in ["--since yesterday", "--until 2026-03-01"] {
+      answer = run_command("db {command} boot {option}")
+      expect (answer.exit_code, answer.stdout) == (2, "")
+    }
+  )
+}
+
 // Batches, seals, and the definitions, runs and drops of several queries come in a random order.
 // Each run has to agree with a model that starts from nothing.
 test "every run matches the model, however the events arrive" (seed: u64) with scenarios {
