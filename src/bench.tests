@@ -62,7 +62,8 @@ fn Bench.add(edit self) {
     // A new console lags behind the others, and its times begin just before 1970.
     moment = (@clocks.get(console) else Moment.epoch() - @tick * 10) + @random_gap()
     kind = model.kinds[@rng.below(model.kinds.size)]
-    event = Sample { serial: @events.size, console, time: moment, kind, n: @rng.below(2) }
+    tag = model.tags.get(@rng.below(2 * model.tags.size))
+    event = Sample { serial: @events.size, console, time: moment, kind, n: @rng.below(2), tag }
     batch.add(event.line())
     @events.push(event)
     @clocks[console] = moment

@@ -53,6 +53,11 @@ pub fn Event.parse(line: [u8]) -> Event {
   }
 }
 
+// Parses the fields of a stored event that has some.
+pub fn parse_stored(fields: Str) -> json.Doc {
+  json.parse(fields) catch _ { panic("an event's fields were parsed when it was added") }
+}
+
 fn read_time(node: json.Node) -> Moment {
   Stamp.read(node.text())?.moment
     else fail node.error("must be a time such as 2026-03-01T09:00:00.250Z")

@@ -9,6 +9,7 @@ import ./query { Query }
 import ./session_log
 import ./sessions { Past, Run, Runner, Session }
 import ./store { Refused, SavedQuery, Store }
+import ./values { Finder }
 
 // A query can't be changed, since its saved sessions would then be answers to another question.
 pub fn define(edit store: Store, name: Name, query: Query) {
@@ -126,7 +127,20 @@ pub fn each_chosen<E>(
   choice: Choice,
   handle: fn(Session) fails E,
 ) {
-  each_session(store, saved, session => if choice.covers(session) { handle(session) })
+  fields = choice.conditions.map(condition => condition.field)
+  if fields.is_empty() {
+    return each_session(store, saved, session => if choice.covers(session) { handle(session) })
+  }
+
+  var finder = Finder.new(fields)
+  each_session(store, saved, session => {
+    if choice.covers(session) { finder.add(session, saved.next_id) }
+  })
+
+  finder.search(store)
+  each_session(store, saved, session => {
+    if choice.covers(session) and choice.accepts(finder.values(session)) { handle(session) }
+  })
 }
 
 pub fn tally(store: Store, saved: SavedQuery, choice: Choice, max_examples: Size) -> Tally {

@@ -4,7 +4,7 @@ import io
 import json
 import system
 import ./blocks
-import ./choice { Choice }
+import ./choice { Choice, Condition }
 import ./event { Name, Stamp }
 import ./executor
 import ./export
@@ -43,9 +43,10 @@ data Consoles {
 }
 
 data Filters {
-  since: Stamp?,        // only sessions that began at or after this time
-  until: Stamp?,        // only sessions that began before this time
-  console: List<Text>,  // only sessions on this console
+  since: Stamp?,                // only sessions that began at or after this time
+  until: Stamp?,                // only sessions that began before this time
+  console: List<Text>,          // only sessions on this console
+  conditions: List<Condition>,  // only sessions with this value, which is JSON or (none)
 }
 
 Options is cli.Cli { folder as "STORE", command as "COMMAND" }
@@ -54,7 +55,10 @@ Run is cli.Cli { examples as "--examples N" }
 Consoles is cli.Cli { console as "--console NAME" }
 
 Filters is cli.Cli {
-  since as "--since TIME", until as "--until TIME", console as "--console NAME"
+  since as "--since TIME",
+  until as "--until TIME",
+  console as "--console NAME",
+  conditions as "--where KIND.FIELD=VALUE"
 }
 
 fn Filters.choice(self, manifest: Manifest) -> Choice {
@@ -62,6 +66,7 @@ fn Filters.choice(self, manifest: Manifest) -> Choice {
     since: @since?.moment,
     until: @until?.moment,
     consoles: if @console.is_empty() { none } else { manifest.select_consoles(@console) },
+    conditions: @conditions,
   }
 }
 

@@ -1,4 +1,5 @@
 // These tests run the real main on a simulated machine.
+import json
 import server/scenarios {
   CommandResult, check_all_or_nothing, check_concurrent, main_host, read_file, read_file_bytes,
   remove_file, run_command, write_file, start_command, move_clock, wait,
@@ -300,12 +301,112 @@ test "an unknown console is refused, and the query stays where it was" with scen
 
 test "a malformed choice is a bad command line" with scenarios {
   command = each("run", "sessions")
+  options = [
+    "--since yesterday", "--until 2026-03-01", "--where fw=1", "--where on.fw", "--where on.fw=abc",
+    "--where on.time=1",
+  ]
   with_boots(
-    () => for option in ["--since yesterday", "--until 2026-03-01"] {
+    () => for option in options {
       answer = run_command("db {command} boot {option}")
       expect (answer.exit_code, answer.stdout) == (2, "")
     }
   )
+}
+
+const soak_events: [u8] = embed "../example/soak.jsonl"
+const soak_query: [u8] = embed "../example/soak.json"
+
+// Eight boots of two boards, with two versions of firmware. The query "boot" hasn't run yet.
+fn with_soak(scene: fn()) {
+  with_store(() => {
+    expect howfar("add", soak_events.utf8_lossy()) == "added 44 events\n"
+    expect howfar("define boot", soak_query.utf8_lossy()) == ""
+    scene()
+  })
+}
+
+test "a report's counts, places and examples cover only the chosen sessions" with scenarios {
+  with_soak(() => {
+    expected = `
+      2 finished sessions, 0 pending
+
+      step               reached   share  stopped  pending
+      0 (session began)        2  100.0%        0        0
+      1 rom                    2  100.0%        1        0
+      2 kernel                 1   50.0%        1        0
+      3 login                  0    0.0%        -        0
+
+      Stopped at step 1 rom, then went silent: 1 session
+        on rack-2 (1)
+        rack-2, began 2026-03-01T09:02:00.000Z
+          +0.250s  step 1      rom
+          +1.500s  last heard  log {"text":"training DRAM"}
+
+      Stopped at step 2 kernel, disqualified by panic: 1 session
+        on rack-2 (1)
+        rack-2, began 2026-03-01T09:08:00.000Z
+           +0.100s  step 1                    rom
+          +10.100s  step 2                    kernel
+          +12.000s  disqualifies, last heard  panic
+          +20.000s  end                       power_off
+      `
+    expect howfar(`run boot --where 'power_on.fw="2.1"' --where 'power_on.rev="B"'`)
+      == expected + "\n"
+  })
+}
+
+test "a session has to pass every option" with scenarios {
+  with_soak(() => {
+    _ = howfar("run boot")
+    expect howfar(
+      "sessions boot --console rack-2 --where banner.build=7 --until 2026-03-01T09:00:01Z"
+    )
+      == `{"console":"rack-2","began":"2026-03-01T09:00:00.000Z","steps":["2026-03-01T09:01:15.250Z","2026-03-01T09:01:19.250Z","2026-03-01T09:01:26.250Z"],"outcome":"complete"}`
+        + "\n"
+  })
+}
+
+// The seconds at which the sessions of "boot" that meet this condition began.
+fn began_where(condition: Str) -> List<Int> {
+  howfar("sessions boot --where '{condition}'")
+    .lines()
+    .map(text => json.decode<export.Record>(text).began.seconds())
+}
+
+test "a session's values come from its own events, however it finishes" with scenarios {
+  with_store(() => {
+    _ = howfar("define boot", boot_query)
+    events = [
+      line("a", 0, "on"),
+      line("b", 1, "x", `{"v":1}`),   // another console's
+      line("a", 2, "on", `{"v":1}`),  // restarts the first session
+      line("a", 3, "off", `{"v":1}`),
+      line("a", 3, "x", `{"v":1}`),  // between sessions
+      line("a", 4, "on"),
+      line("a", 5, "x", `{"v":2}`),  // the last before a silence
+      line("a", 200, "x", `{"w":1}`),
+    ]
+    _ = howfar("add", events.join(""))
+    _ = howfar("run boot")
+    expect began_where("on.v=1") == [2]
+    expect began_where("off.v=1") == [2]
+    expect began_where("x.v=2") == [4]
+    expect began_where("x.v=(none)") == [0, 2]
+    expect began_where("x.w=(none)") == [0, 2, 4]
+  })
+}
+
+test "sessions takes no value from an event that's newer than the last run" with scenarios {
+  with_machine(() => {
+    _ = howfar("init")
+    _ = howfar("define boot", boot_query)
+    _ = howfar("add", lines("a", "on@0"))
+    _ = howfar("run boot")
+    _ = howfar("add", line("a", 1, "banner", `{"build":7}`))  // This joins the same segment.
+    expect began_where("banner.build=(none)") == [0]
+    _ = howfar("run boot")
+    expect began_where("banner.build=7") == [0]
+  })
 }
 
 // Batches, seals, and the definitions, runs and drops of several queries come in a random order.
@@ -435,7 +536,12 @@ test "a store from the first release carries on where it was" with scenarios {
 }
 
 const reading_commands: List<Text> = [
-  "check", "events", "run boot", "sessions boot", "explain boot",
+  "check",
+  "events",
+  "run boot",
+  "sessions boot",
+  "explain boot",
+  "sessions boot --where 'rom.x=(none)'",
 ]
 
 // Brings "boot" up to date, and returns what each of the reading commands then prints.

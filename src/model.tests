@@ -6,7 +6,20 @@ import ./event { Event }
 import ./export { Record }
 
 // `serial` counts all the events so far, which also keeps two batches from having the same lines.
-pub data Sample { serial: Int, console: Text, time: Moment, kind: Text, n: Int }
+pub data Sample { serial: Int, console: Text, time: Moment, kind: Text, n: Int, tag: Tag? }
+
+// A field that only some events have. `printed` is the same for equal values.
+pub data Tag { written: Text, printed: Text }
+
+pub const tags: List<Tag> = [
+  Tag { written: "7", printed: "7" },
+  Tag { written: "7.0", printed: "7" },
+  Tag { written: "10", printed: "10" },
+  Tag { written: `"7"`, printed: `"7"` },
+  Tag { written: "null", printed: "null" },
+  Tag { written: `{"b":1,"a":[]}`, printed: `{"a":[],"b":1}` },
+]
+
 pub data Want { kind: Text, n: Int? }
 
 pub data Question {
@@ -18,7 +31,11 @@ pub data Question {
   disqualify: List<Want>,
 }
 
-pub fn Sample.fields(self) -> Text { json.object().put("serial", @serial).put("n", @n).finish() }
+pub fn Sample.fields(self) -> Text {
+  var object = json.object().put("serial", @serial).put("n", @n)
+  if @tag is some(tag) { object = object.raw("tag", tag.written) }
+  object.finish()
+}
 
 pub fn Sample.line(self) -> Text {
   Event { time: @time, console: @console, kind: @kind, fields: @fields() }.json() + "\n"
@@ -95,8 +112,14 @@ fn chains(question: Question, session: [Sample], chain: [Int]) -> List<List<Int>
   found
 }
 
-// A session: what `sessions` prints of it, and the events that an example shows, with their roles.
-pub data Boot { record: Record, first: Sample, shown: List<(Sample, List<Text>)> }
+// A session: what `sessions` prints of it, its own events, and the events that an example shows,
+// with their roles.
+pub data Boot {
+  record: Record,
+  first: Sample,
+  own: List<Sample>,
+  shown: List<(Sample, List<Text>)>,
+}
 
 // The session is `events[..size]`, and `ending` is how it finished, or "pending".
 fn boot(question: Question, events: [Sample], size: Int, ending: Str) -> Boot {
@@ -147,7 +170,7 @@ fn boot(question: Question, events: [Sample], size: Int, ending: Str) -> Boot {
     Record { ..base, stopped: closing.time }
   }
 
-  Boot { record, first: session[0], shown }
+  Boot { record, first: session[0], own: session, shown }
 }
 
 // The sessions of one console, which has no more events before `clock`.

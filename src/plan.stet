@@ -1,7 +1,7 @@
 // Decides which indexes a query needs, and merges those into one stream in the order of ids.
 import json
 import ./attempts { Mark, Sighting }
-import ./event { Name }
+import ./event { Name, parse_stored }
 import ./query { Pattern, Query }
 import ./segment { Index, Segment, Timeline }
 import ./sessions { Signal }
@@ -97,8 +97,4 @@ fn Source.signal(self, at: Size) -> Signal {
   }
 
   signal
-}
-
-fn parse_stored(fields: Str) -> json.Doc {
-  json.parse(fields) catch _ { panic("an event's fields were parsed when it was added") }
 }

@@ -81,10 +81,13 @@ fn Pattern.covers(self, other: Pattern) -> Bool {
 
 // Whether an event of this pattern's kind matches, given the object that holds its fields.
 pub fn Pattern.accepts(self, fields: json.Node) -> Bool {
-  @fields.all((name, wanted) => {
-    found = fields.get(name) else return false
-    (json.normalize(found.json()) catch _ { panic("a parsed value is valid JSON") }) == wanted
-  })
+  @fields.all((name, wanted) => field_value(fields, name) == wanted)
+}
+
+// One of an event's fields as normalized JSON, in which equal values have the same text.
+pub fn field_value(fields: json.Node, name: Str) -> Text? {
+  found = try fields.get(name)
+  json.normalize(found.json()) catch _ { panic("a parsed value is valid JSON") }
 }
 
 // Such as `stage name="kernel"`.

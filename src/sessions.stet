@@ -25,6 +25,16 @@ pub data Session {
 
 pub Session is Bytes
 
+// Its own events are those of its console from its first up to this id, which is left out.
+// `next_id` is the first event that its query hasn't seen.
+pub fn Session.end_id(self, next_id: Size) -> Size {
+  match @ending {
+    some(:restarted(mark)) => mark.id
+    some(:ended(mark) | :idle(mark)) => mark.id + 1
+    none => next_id
+  }
+}
+
 pub data OpenSession { first: Mark, last: Mark, tracker: Tracker }
 
 pub type Splitter { open: Map<Size, OpenSession> = Map() }
