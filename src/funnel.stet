@@ -33,6 +33,62 @@ pub fn Funnel.stopped_at(self, steps: Size) -> Int {
   if steps == @reached.size - 1 { @reached[steps] } else { @reached[steps] - @reached[steps + 1] }
 }
 
+// How far some sessions got.
+pub type Counts {
+  pub readonly step_count: Size,
+  pub readonly finished: Funnel,
+  pub readonly pending: Funnel,
+  pub readonly counted: ProofOnly<List<Session>> = proof_only([]),
+}
+  claim are_counts_of(@finished, @counted, @step_count, is_pending: false)
+  claim are_counts_of(@pending, @counted, @step_count, is_pending: true)
+
+// Each count is the number of these sessions, finished or pending, that got at least that far.
+spec fn are_counts_of(
+  funnel: Funnel,
+  sessions: [Session],
+  step_count: Int,
+  is_pending: Bool,
+) -> Bool {
+  funnel.reached.size == step_count + 1
+    and (every session in sessions { session.chain.size <= step_count })
+    and every n, count in funnel.reached { count == reaching(sessions, n, is_pending) }
+}
+
+spec fn reaching(sessions: [Session], steps: Int, is_pending: Bool) -> Int {
+  sessions.count(session => (session.ending is none) == is_pending and session.chain.size >= steps)
+}
+
+// The report's `stopped` and `pending` columns have each session once, at its furthest step.
+pub proof fn each_session_stops_once(counts: Counts, steps: Size) {
+  require steps < counts.finished.reached.size
+  claim counts.finished.stopped_at(steps)
+    == counts.counted.count(session => session.ending is not none and session.chain.size == steps)
+  claim counts.pending.stopped_at(steps)
+    == counts.counted.count(session => session.ending is none and session.chain.size == steps)
+}
+
+pub fn Counts.new(step_count: Size) -> Counts {
+  claim result.counted.is_empty()
+
+  Counts { step_count, finished: Funnel.new(step_count), pending: Funnel.new(step_count) }
+}
+
+pub fn Counts.add(edit self, session: Session) {
+  // A session counts once, at its furthest step, and an open one counts only as pending.
+  claim if session.ending is none {
+    counts_once(old @pending, @pending, session.chain.size) and @finished == old @finished
+  } else {
+    counts_once(old @finished, @finished, session.chain.size) and @pending == old @pending
+  }
+
+  claim @counted == old @counted + [session]
+
+  @counted = proof_only(@counted + [session])
+  steps = session.chain.size
+  if session.ending is none { @pending.add(steps) } else { @finished.add(steps) }
+}
+
 pub type Outcome =
   | complete
   | disqualified(pattern: Size)
@@ -80,66 +136,21 @@ fn Group.add(edit self, session: Session, max_examples: Size) {
 }
 
 pub type Tally {
-  step_count: Size,
   max_examples: Size,
-  pub readonly finished: Funnel,
-  pub readonly pending: Funnel,
+  pub readonly counts: Counts,
   pub readonly places: Map<Place, Group> = Map(),
-  pub readonly counted: ProofOnly<List<Session>> = proof_only([]),
-}
-  claim are_counts_of(@finished, @counted, @step_count, is_pending: false)
-  claim are_counts_of(@pending, @counted, @step_count, is_pending: true)
-
-// Each count is the number of these sessions, finished or pending, that got at least that far.
-spec fn are_counts_of(
-  funnel: Funnel,
-  sessions: [Session],
-  step_count: Int,
-  is_pending: Bool,
-) -> Bool {
-  funnel.reached.size == step_count + 1
-    and (every session in sessions { session.chain.size <= step_count })
-    and every n, count in funnel.reached { count == reaching(sessions, n, is_pending) }
-}
-
-spec fn reaching(sessions: [Session], steps: Int, is_pending: Bool) -> Int {
-  sessions.count(session => (session.ending is none) == is_pending and session.chain.size >= steps)
-}
-
-// The report's `stopped` and `pending` columns have each session once, at its furthest step.
-pub proof fn each_session_stops_once(tally: Tally, steps: Size) {
-  require steps < tally.finished.reached.size
-  claim tally.finished.stopped_at(steps)
-    == tally.counted.count(session => session.ending is not none and session.chain.size == steps)
-  claim tally.pending.stopped_at(steps)
-    == tally.counted.count(session => session.ending is none and session.chain.size == steps)
 }
 
 pub fn Tally.new(step_count: Size, max_examples: Size) -> Tally {
-  claim result.counted.is_empty()
+  claim result.counts.counted.is_empty()
 
-  Tally {
-    step_count,
-    max_examples,
-    finished: Funnel.new(step_count),
-    pending: Funnel.new(step_count),
-  }
+  Tally { max_examples, counts: Counts.new(step_count) }
 }
 
 pub fn Tally.add(edit self, session: Session) {
-  // A session counts once, at its furthest step, and an open one counts only as pending.
-  claim if session.ending is none {
-    counts_once(old @pending, @pending, session.chain.size) and @finished == old @finished
-  } else {
-    counts_once(old @finished, @finished, session.chain.size) and @pending == old @pending
-  }
+  claim @counts.counted == old @counts.counted + [session]
 
-  claim @counted == old @counted + [session]
-
-  @counted = proof_only(@counted + [session])
-  steps = session.chain.size
-  if session.ending is none { @pending.add(steps) } else { @finished.add(steps) }
-
-  place = Place { steps, outcome: outcome(session, @step_count) }
+  @counts.add(session)
+  place = Place { steps: session.chain.size, outcome: outcome(session, @counts.step_count) }
   @places.get_or_insert(place, Group {}).add(session, @max_examples)
 }

@@ -12,9 +12,9 @@ test "finished and pending sessions are counted apart" {
   var tally = Tally.new(2, max_examples: 1)
   for id, steps in [2, 0, 1, 1, 2, 2] { tally.add(session(id, steps, :ended(mark(9)))) }
   tally.add(session(7, 2, none))
-  expect tally.finished.reached == [6, 5, 3]
-  expect [0, 1, 2].map(steps => tally.finished.stopped_at(steps)) == [1, 2, 3]
-  expect tally.pending.reached == [1, 1, 1]
+  expect tally.counts.finished.reached == [6, 5, 3]
+  expect [0, 1, 2].map(steps => tally.counts.finished.stopped_at(steps)) == [1, 2, 3]
+  expect tally.counts.pending.reached == [1, 1, 1]
 }
 
 test "an obstacle explains a stop better than the session's ending does" {

@@ -122,7 +122,7 @@ fn run_query(folder: Path, name: Name, filters: Filters, max_examples: Size) {
     executor.catch_up(edit db, name)
     saved = db.manifest.query(name)
     tally = executor.tally(db, saved, choice, max_examples)
-    report.counts(saved.query, tally) + places.describe(db, saved.query, tally)
+    report.overview(saved.query, tally.counts) + places.describe(db, saved.query, tally)
   }))
 }
 

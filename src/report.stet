@@ -2,29 +2,37 @@
 import printf
 import time
 import unicode
-import ./funnel { Tally }
+import ./funnel { Counts }
 import ./plan { Plan }
 import ./query { Query }
 import ./store { Manifest, Store }
 
 // A row for each step: how many finished sessions reached it, how many of those got no further, and
 // how many pending ones have got exactly that far.
-pub fn counts(query: Query, tally: Tally) -> Text {
-  total = tally.finished.reached[0]
-  var rows: List<List<Text>> = [["step", "reached", "share", "stopped", "pending"]]
-  for steps, reached in tally.finished.reached {
-    rows.push([
-      step_title(query, steps),
-      reached.with_commas(),
-      share(reached, total),
-      if steps == query.steps.size { "-" } else { tally.finished.stopped_at(steps).with_commas() },
-      tally.pending.stopped_at(steps).with_commas(),
-    ])
+pub fn overview(query: Query, counts: Counts) -> Text {
+  var rows: List<List<Text>> = [["step"] + count_titles]
+  for steps in 0..=query.steps.size {
+    rows.push([step_title(query, steps)] + count_cells(counts, steps))
   }
 
-  finished = total.with_noun("finished session", "finished sessions")
-  heading = "{finished}, {tally.pending.reached[0].with_commas()} pending"
-  "{heading}\n\n{unicode.format_table(rows, [:left, :right, :right, :right, :right])}"
+  "{heading(counts)}\n\n{unicode.format_table(rows, [:left, :right, :right, :right, :right])}"
+}
+
+fn heading(counts: Counts) -> Text {
+  finished = counts.finished.reached[0].with_noun("finished session", "finished sessions")
+  "{finished}, {counts.pending.reached[0].with_commas()} pending"
+}
+
+const count_titles: List<Text> = ["reached", "share", "stopped", "pending"]
+
+fn count_cells(counts: Counts, steps: Size) -> List<Text> {
+  reached = counts.finished.reached[steps]
+  [
+    reached.with_commas(),
+    share(reached, counts.finished.reached[0]),
+    if steps == counts.step_count { "-" } else { counts.finished.stopped_at(steps).with_commas() },
+    counts.pending.stopped_at(steps).with_commas(),
+  ]
 }
 
 // Steps are shown counted from 1, so 0 is a session that has reached none.
