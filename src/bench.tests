@@ -123,10 +123,23 @@ fn Bench.run(edit self, name: Str) {
 
   examples = [0, 1, 2, 1000][@rng.below(4)]
 
-  // The run that does the work makes a choice, which mustn't affect the next.
   chosen = boots.filter(boot => pick.keeps(boot))
-  expect howfar("run {name} --examples {examples}{pick.options()}")
-    == model_report.text(defined.question, chosen, examples)
+  keys = List.filled_by(@rng.below(4), _ => if @rng.below(4) == 0 {
+    none
+  } else {
+    some(model_choice.random_key(edit @rng))
+  })
+
+  by = keys.map(key => " --by {key?.title() else "console"}").join("")
+  var reports = [
+    ("run {name} --examples {examples}", model_report.text(defined.question, chosen, examples)),
+    ("compare {name}{by}", model_report.comparison(defined.question, chosen, keys)),
+  ]
+
+  // Either may be the one that does the work, and its options mustn't affect a later command.
+  @rng.shuffle(edit reports)
+  for (command, expected) in reports { expect howfar(command + pick.options()) == expected }
+
   expect howfar("run {name} --examples {examples}")
     == model_report.text(defined.question, boots, examples)
 

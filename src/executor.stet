@@ -2,6 +2,7 @@
 // sessions that have finished to the query's log, and leaves the open ones in the manifest.
 import io
 import ./choice { Choice }
+import ./comparison { Comparison, GroupKey }
 import ./event { Name }
 import ./funnel { Tally }
 import ./plan { Plan }
@@ -9,7 +10,7 @@ import ./query { Query }
 import ./session_log
 import ./sessions { Past, Run, Runner, Session }
 import ./store { Refused, SavedQuery, Store }
-import ./values { Finder }
+import ./values { Field, Finder, Value }
 
 // A query can't be changed, since its saved sessions would then be answers to another question.
 pub fn define(edit store: Store, name: Name, query: Query) {
@@ -120,31 +121,45 @@ pub fn each_session<E>(store: Store, saved: SavedQuery, handle: fn(Session) fail
   for session in saved.splitter.pending() { handle(session) }
 }
 
-// Passes on those that were chosen, in the same order.
+// Passes on those that were chosen, in the same order, each with its values for these fields.
 pub fn each_chosen<E>(
   store: Store,
   saved: SavedQuery,
   choice: Choice,
-  handle: fn(Session) fails E,
+  fields: [Field],
+  handle: fn(Session, [Value]) fails E,
 ) {
-  fields = choice.conditions.map(condition => condition.field)
-  if fields.is_empty() {
-    return each_session(store, saved, session => if choice.covers(session) { handle(session) })
+  needed = fields + choice.conditions.map(condition => condition.field)
+  if needed.is_empty() {
+    return each_session(store, saved, session => if choice.covers(session) { handle(session, []) })
   }
 
-  var finder = Finder.new(fields)
+  var finder = Finder.new(needed)
   each_session(store, saved, session => {
     if choice.covers(session) { finder.add(session, saved.next_id) }
   })
 
   finder.search(store)
   each_session(store, saved, session => {
-    if choice.covers(session) and choice.accepts(finder.values(session)) { handle(session) }
+    if not choice.covers(session) { return }
+
+    found = finder.values(session)
+    if choice.accepts(found[fields.size..]) { handle(session, found[..fields.size]) }
   })
 }
 
 pub fn tally(store: Store, saved: SavedQuery, choice: Choice, max_examples: Size) -> Tally {
   var tally = Tally.new(saved.query.steps.size, max_examples)
-  each_chosen(store, saved, choice, session => tally.add(session))
+  each_chosen(store, saved, choice, [], (session, _) => tally.add(session))
   tally
+}
+
+pub fn compare(store: Store, saved: SavedQuery, choice: Choice, keys: [GroupKey]) -> Comparison {
+  var compared = Comparison.new(saved.query.steps.size)
+  each_chosen(store, saved, choice, comparison.fields(keys), (session, found) => {
+    console = store.manifest.consoles[session.console].name
+    compared.add(comparison.label(keys, console, found), session)
+  })
+
+  compared
 }

@@ -5,6 +5,7 @@ import json
 import system
 import ./blocks
 import ./choice { Choice, Condition }
+import ./comparison { GroupKey }
 import ./event { Name, Stamp }
 import ./executor
 import ./export
@@ -23,12 +24,14 @@ type Command =
   | seal(time: Stamp, Consoles)  // promise that no more events will come before this time
   | define(name: Name, file: cli.File?)  // save a query from JSON, or from standard input
   | run(name: Name, Run, Filters)  // bring a query up to date, and report how far sessions got
+  // bring a query up to date, and compare groups of sessions
+  | compare(name: Name, Compare, Filters)
   | sessions(name: Name, Filters)  // print the sessions of its last run as JSON Lines
-  | explain(name: Name)  // show which indexes a query reads
-  | drop(name: Name)  // remove a query and its sessions
-  | events(Consoles)  // print the stored events as JSON Lines
-  | status  // list what the store holds
-  | check  // read every file, and fail if one is damaged
+  | explain(name: Name)            // show which indexes a query reads
+  | drop(name: Name)               // remove a query and its sessions
+  | events(Consoles)               // print the stored events as JSON Lines
+  | status                         // list what the store holds
+  | check                          // read every file, and fail if one is damaged
 
 data Init {
   segment_size: Size = 16_777_216,  // start a new file after about this many bytes of events
@@ -36,6 +39,10 @@ data Init {
 
 data Run {
   examples: Size = 1,  // how many sessions to show for each place
+}
+
+data Compare {
+  keys: List<GroupKey>,  // group sessions by console or by KIND.FIELD
 }
 
 data Consoles {
@@ -52,6 +59,7 @@ data Filters {
 Options is cli.Cli { folder as "STORE", command as "COMMAND" }
 Init is cli.Cli { segment_size as "--segment-size BYTES" }
 Run is cli.Cli { examples as "--examples N" }
+Compare is cli.Cli { keys as "--by KEY" }
 Consoles is cli.Cli { console as "--console NAME" }
 
 Filters is cli.Cli {
@@ -80,6 +88,7 @@ fn execute(folder: Path, command: Command) {
     )
     :define(name, file) => define_query(folder, name, file?.path())
     :run(name, options, filters) => run_query(folder, name, filters, options.examples)
+    :compare(name, options, filters) => compare_groups(folder, name, filters, options.keys)
     :sessions(name, filters) => print_sessions(folder, name, filters)
     :explain(name) => explain_query(folder, name)
     :drop(name) => drop_query(folder, name)
@@ -126,11 +135,20 @@ fn run_query(folder: Path, name: Name, filters: Filters, max_examples: Size) {
   }))
 }
 
+fn compare_groups(folder: Path, name: Name, filters: Filters, keys: [GroupKey]) {
+  io.write_stdout(store.change(folder, (edit db) => {
+    choice = filters.choice(db.manifest)
+    executor.catch_up(edit db, name)
+    saved = db.manifest.query(name)
+    report.groups(saved.query, keys, executor.compare(db, saved, choice, keys))
+  }))
+}
+
 fn print_sessions(folder: Path, name: Name, filters: Filters) {
   db = store.open_to_read(folder)
   saved = db.manifest.query(name)
   choice = filters.choice(db.manifest)
-  io.with_stdout(print => executor.each_chosen(db, saved, choice, session => {
+  io.with_stdout(print => executor.each_chosen(db, saved, choice, [], (session, _) => {
     print(export.line(saved.query, db.manifest.consoles[session.console].name, session))
   }))
 }

@@ -255,7 +255,7 @@ test "a query can be dropped, but not changed" with scenarios {
 
     expect howfar("drop boot") == ""
     expect howfar("drop boot") == "there was no such query\n"
-    for command in ["run", "sessions", "explain"] {
+    for command in ["run", "compare", "sessions", "explain"] {
       expect refusal("{command} boot") == "there's no query named boot"
     }
 
@@ -291,7 +291,7 @@ test "sessions are chosen by when they began, and judged on all their events" wi
 }
 
 test "an unknown console is refused, and the query stays where it was" with scenarios {
-  command = each("run", "sessions")
+  command = each("run", "sessions", "compare")
   with_boots(() => {
     status = howfar("status")
     expect refusal("{command} boot --console a --console c") == "there's no console named c"
@@ -300,7 +300,7 @@ test "an unknown console is refused, and the query stays where it was" with scen
 }
 
 test "a malformed choice is a bad command line" with scenarios {
-  command = each("run", "sessions")
+  command = each("run", "sessions", "compare")
   options = [
     "--since yesterday", "--until 2026-03-01", "--where fw=1", "--where on.fw", "--where on.fw=abc",
     "--where on.time=1",
@@ -363,6 +363,98 @@ test "a session has to pass every option" with scenarios {
     )
       == `{"console":"rack-2","began":"2026-03-01T09:00:00.000Z","steps":["2026-03-01T09:01:15.250Z","2026-03-01T09:01:19.250Z","2026-03-01T09:01:26.250Z"],"outcome":"complete"}`
         + "\n"
+  })
+}
+
+test "a comparison has each group's own counts and times" with scenarios {
+  with_soak(() => {
+    expected = `
+      7 finished sessions, 1 pending
+
+      step               power_on.fw  reached   share  stopped  pending  median  slowest
+      0 (session began)  "2.0"              3  100.0%        0        0       -        -
+      0 (session began)  "2.1"              3  100.0%        0        0       -        -
+      0 (session began)  (none)             1  100.0%        0        0       -        -
+      1 rom              "2.0"              3  100.0%        0        0  0.600s  75.250s
+      1 rom              "2.1"              3  100.0%        1        1  0.250s   0.300s
+      1 rom              (none)             1  100.0%        1        0  0.500s   0.500s
+      2 kernel           "2.0"              3  100.0%        0        0  3.500s   4.000s
+      2 kernel           "2.1"              2   66.6%        1        0  9.000s  10.000s
+      2 kernel           (none)             0    0.0%        0        0       -        -
+      3 login            "2.0"              3  100.0%        -        0  8.000s   9.000s
+      3 login            "2.1"              1   33.3%        -        0  8.000s   8.000s
+      3 login            (none)             0    0.0%        -        0       -        -
+      `
+    expect howfar("compare boot --by power_on.fw") == expected + "\n"
+    expect howfar("sessions boot").lines().size == 8
+  })
+}
+
+test "groups are ordered key by key, with (none) last" with scenarios {
+  with_soak(() => {
+    expected = `
+      4 finished sessions, 1 pending
+
+      step               console  banner.build  reached   share  stopped  pending   median  slowest
+      0 (session began)  rack-1   10                  1  100.0%        0        0        -        -
+      0 (session began)  rack-1   12                  0       -        0        0        -        -
+      0 (session began)  rack-1   (none)              1  100.0%        0        0        -        -
+      0 (session began)  rack-2   null                1  100.0%        0        0        -        -
+      0 (session began)  rack-2   (none)              1  100.0%        0        0        -        -
+      1 rom              rack-1   10                  1  100.0%        0        0   0.300s   0.300s
+      1 rom              rack-1   12                  0       -        0        1        -        -
+      1 rom              rack-1   (none)              1  100.0%        1        0   0.500s   0.500s
+      1 rom              rack-2   null                1  100.0%        0        0   0.100s   0.100s
+      1 rom              rack-2   (none)              1  100.0%        1        0   0.250s   0.250s
+      2 kernel           rack-1   10                  1  100.0%        0        0   9.000s   9.000s
+      2 kernel           rack-1   12                  0       -        0        0        -        -
+      2 kernel           rack-1   (none)              0    0.0%        0        0        -        -
+      2 kernel           rack-2   null                1  100.0%        1        0  10.000s  10.000s
+      2 kernel           rack-2   (none)              0    0.0%        0        0        -        -
+      3 login            rack-1   10                  1  100.0%        -        0   8.000s   8.000s
+      3 login            rack-1   12                  0       -        -        0        -        -
+      3 login            rack-1   (none)              0    0.0%        -        0        -        -
+      3 login            rack-2   null                0    0.0%        -        0        -        -
+      3 login            rack-2   (none)              0    0.0%        -        0        -        -
+      `
+    period = "--since 2026-03-01T09:01:00Z --until 2026-03-01T09:09:00Z"
+    expect howfar("compare boot --by console --by banner.build {period}") == expected + "\n"
+  })
+}
+
+test "without a key all sessions form one group, and no sessions form none" with scenarios {
+  with_soak(() => {
+    expect howfar("compare boot").lines().last_items(2) == [
+      "2 kernel                 5   71.4%        1        0  4.000s  10.000s",
+      "3 login                  4   57.1%        -        0  8.000s   9.000s",
+    ]
+    expect howfar("compare boot --where banner.build=99")
+      == "0 finished sessions, 0 pending\n\nstep  reached  share  stopped  pending  median  slowest\n"
+  })
+}
+
+test "a malformed key is a bad command line" with scenarios {
+  with_soak(
+    () => for key in ["fw", "''", ".fw", "power_on.", "power_on.console"] {
+      answer = run_command("db compare boot --by {key}")
+      expect (answer.exit_code, answer.stdout) == (2, "")
+    }
+  )
+}
+
+test "control characters are hidden, and groups that print alike stay apart" with scenarios {
+  hidden = [lines("a\u{1}", "on@0 off@1"), lines("a\u{2}", "on@0")]
+  batch = if each(true, false) { hidden.join("") } else { hidden.reversed().join("") }
+  with_store(() => {
+    _ = howfar("define boot", boot_query)
+    _ = howfar("add", batch + line("az", 0, "on", `{"v\u001b":"\u009b\n"}`))
+    expected = `
+      step               console  on.v�   reached   share  stopped  pending  median  slowest
+      0 (session began)  az       "�\n"         0       -        0        1       -        -
+      0 (session began)  a�       (none)        1  100.0%        1        0       -        -
+      0 (session began)  a�       (none)        0       -        0        1       -        -
+      `
+    expect howfar("compare boot --by console --by 'on.v\u{1b}'").lines()[2..6] == expected.lines()
   })
 }
 
@@ -542,6 +634,7 @@ const reading_commands: List<Text> = [
   "sessions boot",
   "explain boot",
   "sessions boot --where 'rom.x=(none)'",
+  "compare boot --by on.x",
 ]
 
 // Brings "boot" up to date, and returns what each of the reading commands then prints.
@@ -775,6 +868,7 @@ table Action | arguments: Str {
   seal       | "db seal 1970-01-01T00:02:00Z"
   define     | "db define second query"
   run        | "db run boot"
+  compare    | "db compare boot --by on.fw"
   drop       | "db drop boot"
   read       | "db events"
 }
@@ -790,9 +884,9 @@ fn with_inputs(scene: fn()) {
   })
 }
 
-test "seal, define, run and drop are all or nothing" with scenarios {
+test "seal, define, run, compare and drop are all or nothing" with scenarios {
   set_time_limit(300s)
-  action = each(Action.seal, Action.define, Action.run, Action.drop)
+  action = each(Action.seal, Action.define, Action.run, Action.compare, Action.drop)
   with_inputs(() => check_all_or_nothing(action.arguments, reads: state_commands))
 }
 

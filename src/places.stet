@@ -3,7 +3,7 @@ import time
 import unicode
 import ./funnel { Group, Place, Tally }
 import ./query { Query }
-import ./report { safe, step_title }
+import ./report { safe, seconds, step_title }
 import ./segment { Row }
 import ./sessions { Session }
 import ./store { Manifest, Span, Store }
@@ -81,7 +81,7 @@ fn example(manifest: Manifest, session: Session, told: Story, events: Map<Size, 
   for id in told.keys().sorted() {
     row = events[id]
     rows.push([
-      offset(row.time - session.first.time),
+      "+{seconds(row.time - session.first.time)}",
       told[id].join(", "),
       safe("{row.kind} {row.fields}"),
     ])
@@ -127,8 +127,4 @@ fn story(session: Session, last_heard: Size?) -> Story {
   }
 
   roles
-}
-
-fn offset(since_start: Duration) -> Text {
-  "+{since_start.ms() / 1000}.{(since_start.ms() % 1000).zero_pad(3)}s"
 }

@@ -2,10 +2,12 @@
 import printf
 import time
 import unicode
+import ./comparison { Comparison, GroupKey, Label, Timing }
 import ./funnel { Counts }
 import ./plan { Plan }
 import ./query { Query }
 import ./store { Manifest, Store }
+import ./values { no_value }
 
 // A row for each step: how many finished sessions reached it, how many of those got no further, and
 // how many pending ones have got exactly that far.
@@ -16,6 +18,37 @@ pub fn overview(query: Query, counts: Counts) -> Text {
   }
 
   "{heading(counts)}\n\n{unicode.format_table(rows, [:left, :right, :right, :right, :right])}"
+}
+
+// The same table, with a row at each step for every group, and how long the step took.
+pub fn groups(query: Query, keys: [GroupKey], compared: Comparison) -> Text {
+  key_titles = keys.map(key => safe("{key}"))
+  var rows: List<List<Text>> = [["step"] + key_titles + count_titles + ["median", "slowest"]]
+  labels = compared.groups.keys().sorted_by(label => label_order(label))
+  for steps in 0..=query.steps.size {
+    title = step_title(query, steps)
+    for label in labels {
+      group = compared.groups[label]
+      key_cells = label.map(value => safe(value else no_value))
+      rows.push(
+        [title] + key_cells + count_cells(group.counts, steps) + time_cells(group.timing(steps))
+      )
+    }
+  }
+
+  alignments = List.filled_by(rows[0].size, column => if column <= keys.size {
+    unicode.Align.left
+  } else {
+    unicode.Align.right
+  })
+
+  "{heading(compared.total)}\n\n{unicode.format_table(rows, alignments)}"
+}
+
+// Labels that print alike go by their real bytes, so that the order doesn't depend on which came
+// first.
+fn label_order(label: Label) -> (List<(Bool, Text)>, List<Text>) {
+  (label.map(value => (value is none, safe(value else no_value))), label.filter_map(value => value))
 }
 
 fn heading(counts: Counts) -> Text {
@@ -33,6 +66,16 @@ fn count_cells(counts: Counts, steps: Size) -> List<Text> {
     if steps == counts.step_count { "-" } else { counts.finished.stopped_at(steps).with_commas() },
     counts.pending.stopped_at(steps).with_commas(),
   ]
+}
+
+fn time_cells(timing: Timing?) -> List<Text> {
+  some(known) = timing else return ["-", "-"]
+  [seconds(known.median), seconds(known.slowest)]
+}
+
+// It rounds down to the millisecond.
+pub fn seconds(duration: Duration) -> Text {
+  "{duration.ms() / 1000}.{(duration.ms() % 1000).zero_pad(3)}s"
 }
 
 // Steps are shown counted from 1, so 0 is a session that has reached none.
