@@ -22,19 +22,20 @@ pub fn overview(query: Query, counts: Counts) -> Text {
 
 // The same table, with a row at each step for every group, and how long the step took.
 pub fn groups(query: Query, keys: [GroupKey], compared: Comparison) -> Text {
-  key_titles = keys.map(key => safe("{key}"))
-  var rows: List<List<Text>> = [["step"] + key_titles + count_titles + ["median", "slowest"]]
   labels = compared.groups.keys().sorted_by(label => label_order(label))
-  for steps in 0..=query.steps.size {
-    title = step_title(query, steps)
-    for label in labels {
-      group = compared.groups[label]
-      key_cells = label.map(value => safe(value else no_value))
-      rows.push(
-        [title] + key_cells + count_cells(group.counts, steps) + time_cells(group.timing(steps))
-      )
+  var rows_by_step = List.filled(query.steps.size + 1, List<List<Text>>())
+  for label in labels {
+    group = compared.groups[label]
+    key_cells = label.map(value => safe(value else no_value))
+    for steps in 0..=query.steps.size {
+      numbers = count_cells(group.counts, steps) + time_cells(group.timing(steps))
+      rows_by_step[steps].push([step_title(query, steps)] + key_cells + numbers)
     }
   }
+
+  key_titles = keys.map(key => safe("{key}"))
+  var rows: List<List<Text>> = [["step"] + key_titles + count_titles + ["median", "slowest"]]
+  for at_step in take rows_by_step { rows.append(at_step) }
 
   alignments = List.filled_by(rows[0].size, column => if column <= keys.size {
     unicode.Align.left
