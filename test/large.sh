@@ -3,7 +3,8 @@
 # partway through an add and a run.
 set -eu
 
-# Each of a rack's 50 consoles boots 800 times. Boot n reaches n % 4 steps, among ten other events.
+# Each of a rack's 50 consoles boots 800 times. Boot n reaches n % 4 steps, among ten other events,
+# and its firmware is n % 2.
 rack_events() {
   awk -v rack="$1" '
     function event(kind, fields) {
@@ -15,7 +16,7 @@ rack_events() {
     }
     BEGIN {
       for (n = 0; n < 800; n++) {
-        event("on", "")
+        event("on", ",\"fw\":" n % 2)
         for (step = 1; step <= n % 4; step++) event("stage", ",\"n\":" step)
         for (i = 0; i < 10; i++) event("log", ",\"text\":\"probing device " i "\"")
       }
@@ -61,6 +62,23 @@ step               reached   share  stopped  pending
 3 stage n=3         39,800   24.9%        -      200
 END
 
+# No log event has a level, so all of them are searched.
+"$PROGRAM" db compare boot --by on.fw --where 'log.level=(none)' > comparison
+diff - comparison << 'END'
+159,800 finished sessions, 200 pending
+
+step               on.fw  reached   share  stopped  pending  median  slowest
+0 (session began)  0       80,000  100.0%   40,000        0       -        -
+0 (session began)  1       79,800  100.0%        0        0       -        -
+1 stage n=1        0       40,000   50.0%        0        0  1.000s   1.000s
+1 stage n=1        1       79,800  100.0%   40,000        0  1.000s   1.000s
+2 stage n=2        0       40,000   50.0%   40,000        0  1.000s   1.000s
+2 stage n=2        1       39,800   49.8%        0        0  1.000s   1.000s
+3 stage n=3        0            0    0.0%        -        0       -        -
+3 stage n=3        1       39,800   49.8%        -      200  1.000s   1.000s
+END
+
+test "$("$PROGRAM" db sessions boot --where stage.n=1 --console a-0 | wc -l)" -eq 600
 test "$("$PROGRAM" db sessions boot | wc -l)" -eq 160000
 test "$("$PROGRAM" db events | wc -l)" -eq 2000000
 test "$("$PROGRAM" db check)" = ok
