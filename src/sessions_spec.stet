@@ -137,3 +137,21 @@ pub spec fn only_adds(before: [Session], after: [Session], console: Size) -> Boo
     session.console == console and session.ending is not none
   }
 }
+
+// Of its console's events, those from a session's first id up to its `end_id` are just its own. So
+// they leave out the start that restarts it, and any event between sessions.
+pub proof fn ids_cover_own_events(
+  session: Session,
+  query: Query,
+  past: History,
+  first: Int,
+  last: Int,
+  next_id: Size,
+) {
+  require spans(session, query, past, first, last)
+  require attempts.is_in_order(sightings(past.events))
+  require every event in past.events { event.sighting.mark.id < next_id }
+  claim every at, event in past.events {
+    (session.first.id <= event.sighting.mark.id < session.end_id(next_id)) == (first <= at <= last)
+  }
+}

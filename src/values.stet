@@ -30,15 +30,31 @@ pub Field is FromText {
 
 // One session, whose events are those of its console with ids in `from..until`. It has a value for
 // each field.
-type Entry { from: Size, until: Size, values: List<Value> }
+type Entry { from: Size, until: Size, values: List<Value> } where from < until
 
 // Finds some fields' values for some sessions. Add the sessions, and then search the store.
 pub type Finder { fields: List<Field>, by_console: List<List<Entry>> = [] }
+  claim every entries in @by_console { are_apart(entries) }
+  claim every entries in @by_console {
+    every entry in entries { entry.values.size == @fields.size }
+  }
+
+// They're in order, and no event is in two of them.
+spec fn are_apart(entries: [Entry]) -> Bool {
+  every j in 0..entries.size {
+    every i in 0..j { entries[i].until <= entries[j].from }
+  }
+}
 
 pub fn Finder.new(fields: [Field]) -> Finder { Finder { fields } }
 
 // `next_id` is the first event that the session's query hasn't seen.
 pub fn Finder.add(edit self, session: Session, next_id: Size) {
+  claim @by_console[session.console].last() is some(added)
+    and added.from == session.first.id
+    and added.until == session.end_id(next_id)
+    and added.values.all(value => value is none)
+
   entry = Entry {
     from: session.first.id,
     until: session.end_id(next_id),
@@ -75,15 +91,59 @@ pub fn Finder.search(edit self, store: Store) {
 
 // Takes an event. Those of one kind have to come in the order of their ids.
 fn Finder.observe(edit self, console: Size, id: Size, kind: Str, stored: Str) {
+  // It's offered to the session that it belongs to, and changes no other.
+  claim every number, entries in old @by_console {
+    every at, before in entries {
+      after = @by_console[number][at]
+      if number == console and before.from <= id < before.until {
+        after.from == before.from
+          and after.until == before.until
+          and has_filled(before.values, after.values, @fields, kind, stored)
+      } else {
+        after == before
+      }
+    }
+  }
+
   edit entries = @by_console.get(console) else return
-  edit values = entries[find_owner(entries, id) else return].values
-  for n, field in @fields {
+  at = find_owner(entries, id) else return
+  fill(edit entries[at].values, @fields, kind, stored)
+}
+
+fn fill(edit values: [Value], fields: [Field], kind: Str, stored: Str) {
+  proved require values.size == fields.size
+  claim has_filled(old values, values, fields, kind, stored)
+
+  for n, field in fields {
+    invariant has_filled((old values)[..n], values[..n], fields[..n], kind, stored),
+      values[n..] == (old values)[n..]
+
     if field.kind == kind and values[n] is none { values[n] = value_in(stored, field.name) }
+  }
+}
+
+// A value never changes once it's found. A missing one comes from an event of its field's kind.
+spec fn has_filled(
+  before: [Value],
+  after: [Value],
+  fields: [Field],
+  kind: Str,
+  stored: Str,
+) -> Bool {
+  before.size == fields.size and after.size == fields.size and every n, field in fields {
+    if before[n] is none and field.kind == kind {
+      after[n] == value_in(stored, field.name)
+    } else {
+      after[n] == before[n]
+    }
   }
 }
 
 // The position of the session that one of this console's events belongs to.
 fn find_owner(entries: [Entry], id: Size) -> Size? {
+  proved require are_apart(entries)
+  claim every at, entry in entries { (result == at) == (entry.from <= id < entry.until) }
+
   at = entries.partition_point(entry => entry.until <= id)
   if entries.get(at) is some(entry) and entry.from <= id { at } else { none }
 }
