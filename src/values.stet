@@ -115,6 +115,7 @@ fn fill(edit values: [Value], fields: [Field], kind: Str, stored: Str) {
   claim has_filled(old values, values, fields, kind, stored)
 
   for n, field in fields {
+    // The fields before n are done. Without this, the proof takes a long search.
     invariant has_filled((old values)[..n], values[..n], fields[..n], kind, stored),
       values[n..] == (old values)[n..]
 
