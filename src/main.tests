@@ -127,6 +127,14 @@ test "a batch is never stored twice" with scenarios {
   })
 }
 
+test "a line that's sent again in a different batch is a second event" with scenarios {
+  with_store(() => {
+    _ = howfar("add", lines("a", "on@0 rom@1"))
+    expect howfar("add", lines("a", "rom@1 kernel@2")) == "added 2 events\n"
+    expect howfar("events") == lines("a", "on@0 rom@1 rom@1 kernel@2")
+  })
+}
+
 // The first batch merges with the stored segment, and the second fills more than one of its own.
 test "add is all or nothing" with scenarios {
   set_time_limit(120s)
@@ -624,6 +632,17 @@ test "a store from the first release carries on where it was" with scenarios {
     for command in ["run", "sessions"] {
       expect howfar("{command} boot") == howfar("{command} fresh")
     }
+  })
+}
+
+test "sessions that the first release saved can be chosen and compared" with scenarios {
+  with_first_store(() => {
+    expect began_where("login.x=(none)") == [0, 10]
+    _ = howfar("add", line("b", 2, "banner", `{"build":7}`))
+    _ = howfar("define fresh", boot_query)
+    keys = "--by console --by banner.build"
+    expect howfar("compare boot {keys}") == howfar("compare fresh {keys}")
+    expect began_where("banner.build=7") == [0]
   })
 }
 
