@@ -31,6 +31,13 @@ expect_exit 0 "$PROGRAM" db seal 2026-03-01T09:10:00Z
 expect_exit 0 "$PROGRAM" db run boot
 diff "$example/report.txt" out
 
+# Its comparison.
+expect_exit 0 "$PROGRAM" soak init
+expect_exit 0 "$PROGRAM" soak add "$example/soak.jsonl"
+expect_exit 0 "$PROGRAM" soak define boot "$example/soak.json"
+expect_exit 0 "$PROGRAM" soak compare boot --by power_on.fw
+diff "$example/comparison.txt" out
+
 expect_exit 2 "$PROGRAM" db add missing
 expect_text err 'no such file or folder'
 
