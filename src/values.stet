@@ -115,10 +115,6 @@ fn fill(edit values: [Value], fields: [Field], kind: Str, stored: Str) {
   claim has_filled(old values, values, fields, kind, stored)
 
   for n, field in fields {
-    // The fields before n are done. Without this, the proof takes a long search.
-    invariant has_filled((old values)[..n], values[..n], fields[..n], kind, stored),
-      values[n..] == (old values)[n..]
-
     if field.kind == kind and values[n] is none { values[n] = value_in(stored, field.name) }
   }
 }
