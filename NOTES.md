@@ -1,7 +1,8 @@
 # Notes
 
 ## Open questions about the spec
-None.
+- Should `unseal` reopen a session that a query has saved as finished because of the seal? That would
+  break rule 4, which the ticket doesn't name. So for now it's refused until that query is dropped.
 
 ## Rules that must always hold
 1. Each session counts once, at its furthest valid step, so counts never rise along the sequence.
@@ -19,6 +20,9 @@ None.
 8. A session's values come only from its own events. A finished one's never change, and don't depend
    on how events were batched or when the query ran.
 9. Choosing and grouping never change how far a session got, or what a later command reports.
+10. `unseal` never removes or alters a stored event, and each console's events stay in time order.
+11. `unseal` takes effect for all the chosen consoles or for none, even across a crash, and moves no
+    other console's clock.
 
 ## Other rules that a user would notice
 - A disqualified attempt keeps the steps that it had reached, so a boot that reaches the kernel and
@@ -29,11 +33,19 @@ None.
 - Times are kept to the microsecond. A console's events with the same time keep the order they were
   added in. All of a leap second counts as the first instant of the next second.
 - An event more than a day ahead of this machine's clock is refused, and so is a seal that's ahead of
-  it at all. Either would shut a console out until that time, and neither can be undone.
+  it at all. Either would shut a console out until that time, and only the seal can be taken back.
 - A seal covers only the consoles that the store already knows, and never moves a clock back. An
   event at exactly the sealed time is still accepted.
+- `unseal` moves each chosen console's clock back to its own last stored event, however many seals
+  have moved it. One that's already there is left as it is. It can be sealed again at any time.
+- `unseal` is refused if a console is unknown, or if a query has saved a session of it that would
+  still be pending without the seal. A query that has merely run since the seal is no obstacle.
 - A batch with the same lines as a stored one adds nothing. It's answered with "already stored", or
-  refused as too late once all its consoles have moved on. Blank lines are skipped.
+  refused as too late once all its consoles have moved on. Blank lines are skipped. After `unseal`,
+  it's answered as it was before the seal.
+- A seal made by a release without `unseal` erased its consoles' record of their last batches. Once
+  they're unsealed, a batch that lies wholly at their last events' times is "already stored" if the
+  store has the same events in a row, even as part of a larger batch. Rule 5 needs that.
 - Events have no ids, so only a whole batch is recognized as a retry. A line that's sent again in a
   different batch is a second event, and the two can satisfy two steps. An identical line that's
   sent alone twice is stored once.
