@@ -81,7 +81,7 @@ pub fn add(edit store: Store, take input: io.Reader, now: Moment) -> Added {
   })
 
   digest = hash.digest()
-  if before.consoles.any(console => console.receipts.has(digest)) {
+  if before.consoles.any(console => console.has_receipt(digest)) {
     store.manifest = before
     return :repeated
   }
@@ -115,7 +115,7 @@ pub fn seal(edit store: Store, console_names: [Text], until: Moment, now: Moment
   }
 
   for number in store.manifest.select_consoles(console_names) {
-    store.manifest.consoles[number].advance(until)
+    store.manifest.consoles[number].seal(until)
   }
 }
 
@@ -189,7 +189,7 @@ fn Batch.push(edit self, edit store: Store, take event: Event) -> Text? {
       + time.format(console.clock)
   }
 
-  console.advance(event.time)
+  console.record_event(event.time)
   @consoles.add(number)
 
   row = Row { console: number, time: event.time, kind: event.kind, fields: event.fields }

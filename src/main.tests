@@ -199,6 +199,18 @@ test "a seal moves clocks forward, and shuts out earlier events" with scenarios 
   })
 }
 
+test "a batch that's sent again after a seal is too late" with scenarios {
+  with_store(() => {
+    _ = howfar("add", lines("a", "on@0"))
+    _ = howfar("seal {at(10)}")
+    expect refusal("add", lines("a", "on@0")).contains("too late")
+
+    expect howfar("add", lines("a", "x@10")) == "added 1 event\n"
+    expect howfar("add", lines("a", "x@10")) == "these events are already stored\n"
+    expect refusal("add", lines("a", "on@0")).contains("too late")
+  })
+}
+
 test "a leap second shuts out no later event" with scenarios {
   event = lines("a", "x@0")
   with_store(() => {

@@ -18,18 +18,35 @@ pub data Refused { reason: Text }
 pub data ConsoleState {
   name: Name,
   clock: Moment,  // It has no more events to come before this time.
-  // The digests of the batches that gave it an event at `clock`. The clock refuses a second copy of
-  // any older batch.
+  // The digests of the batches that gave it an event at the time of its last one. The clock refuses
+  // a second copy of any older batch.
   receipts: List<[u8; 32]> = [],
+  // A seal has moved the clock past those batches too, so their receipts don't count for now.
+  are_receipts_sealed: Bool = false,
 }
 
-pub fn ConsoleState.advance(edit self, to: Moment) {
-  // A clock never goes back.
-  claim @clock == max(old @clock, to)
+pub fn ConsoleState.has_receipt(self, digest: [u8; 32]) -> Bool {
+  not @are_receipts_sealed and @receipts.has(digest)
+}
 
-  if to > @clock {
-    @clock = to
+pub fn ConsoleState.record_event(edit self, time: Moment) {
+  proved require time >= @clock
+  claim @clock == time
+
+  if time > @clock or @are_receipts_sealed {
+    @clock = time
     @receipts.clear()
+    @are_receipts_sealed = false
+  }
+}
+
+pub fn ConsoleState.seal(edit self, until: Moment) {
+  // A seal never moves a clock back.
+  claim @clock == max(old @clock, until)
+
+  if until > @clock {
+    @clock = until
+    @are_receipts_sealed = true
   }
 }
 
