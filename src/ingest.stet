@@ -1,5 +1,5 @@
-// Adds events to a store. Each console's clock only moves forward, which is what lets a query call
-// a session finished.
+// Adds events to a store. No event is accepted behind its console's clock, which is what lets a
+// query call a session finished. Only `unseal` moves a clock back.
 import file_changes
 import io
 import sha256
@@ -8,8 +8,8 @@ import ./event { Event, Name }
 import ./segment { Row }
 import ./store { ConsoleState, Refused, Store }
 
-// A clock can't be moved back, so one wild timestamp would shut its console out for good. This
-// leaves room for a bench that has the wrong time zone.
+// A clock can't go back past an event, so one wild timestamp would shut its console out for good.
+// This leaves room for a bench that has the wrong time zone.
 const max_lead = 24h
 
 const write_size = 65_536
@@ -117,6 +117,13 @@ pub fn seal(edit store: Store, console_names: [Text], until: Moment, now: Moment
   for number in store.manifest.select_consoles(console_names) {
     store.manifest.consoles[number].seal(until)
   }
+}
+
+// Moves these consoles' clocks back to their last events.
+pub fn unseal(edit store: Store, console_names: [Text]) {
+  var clocks = store.last_times(store.manifest.select_consoles(console_names))
+  clocks.retain((number, clock) => clock < store.manifest.consoles[number].clock)
+  for number, clock in clocks { store.manifest.consoles[number].unseal(clock) }
 }
 
 fn parse_line(line: [u8], line_number: Int) -> Event {

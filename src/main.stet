@@ -22,6 +22,7 @@ type Command =
   | init(Init)  // make an empty store
   | add(file: cli.File?)  // store events from JSON Lines, or from standard input
   | seal(time: Stamp, Consoles)  // promise that no more events will come before this time
+  | unseal(Consoles)  // take back seals, so that each clock is at its console's last event
   | define(name: Name, file: cli.File?)  // save a query from JSON, or from standard input
   | run(name: Name, Run, Filters)  // bring a query up to date, and report how far sessions got
   // bring a query up to date, and compare groups of sessions
@@ -86,6 +87,7 @@ fn execute(folder: Path, command: Command) {
       folder,
       (edit db) => ingest.seal(edit db, options.console, until.moment, Clock.now()),
     )
+    :unseal(options) => store.change(folder, (edit db) => ingest.unseal(edit db, options.console))
     :define(name, file) => define_query(folder, name, file?.path())
     :run(name, options, filters) => run_query(folder, name, filters, options.examples)
     :compare(name, options, filters) => compare_groups(folder, name, filters, options.keys)

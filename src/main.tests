@@ -211,6 +211,71 @@ test "a batch that's sent again after a seal is too late" with scenarios {
   })
 }
 
+test "unseal takes back the seals on the chosen consoles" with scenarios {
+  first = `
+    {"time":"2026-03-01T09:00:00Z","console":"rack-1","kind":"power_on"}
+    {"time":"2026-03-01T09:00:01Z","console":"rack-1","kind":"rom"}
+    {"time":"2026-03-01T09:00:05Z","console":"rack-2","kind":"power_on"}
+    {"time":"2026-03-01T09:00:06Z","console":"rack-2","kind":"rom"}
+    {"time":"2026-03-01T09:00:20.250Z","console":"rack-2","kind":"power_off"}
+    {"time":"2026-03-01T09:00:40Z","console":"rack-1","kind":"power_off"}
+    `
+  rest = `
+    {"time":"2026-03-01T09:00:30Z","console":"rack-2","kind":"power_on"}
+    {"time":"2026-03-01T09:00:40Z","console":"rack-1","kind":"power_on"}
+    {"time":"2026-03-01T09:00:41Z","console":"rack-1","kind":"rom"}
+    `
+  status = `
+    6 events in 1 segment
+
+    console  complete up to
+    rack-1   2026-03-01T12:00:00.000Z
+    rack-2   2026-03-01T09:00:20.250Z
+    `
+  with_machine(() => {
+    _ = howfar("init")
+    expect howfar("add", first) == "added 6 events\n"
+    expect howfar("seal 2026-03-01T12:00:00Z") == ""
+    expect refusal("unseal --console rack-1 --console rack-9") == "there's no console named rack-9"
+    expect howfar("unseal --console rack-2") == ""
+    expect howfar("status") == status + "\n"
+    expect howfar("unseal") == ""
+    expect howfar("add", rest) == "added 3 events\n"
+  })
+}
+
+test "unseal goes back to each console's last event, however many seals there were" with scenarios {
+  with_store(() => {
+    expect howfar("unseal") == ""
+    _ = howfar("add", lines("a", "on@0 x@1") + lines("b", "on@0 x@1 x@2 x@3 x@4 x@5 x@6"))
+    _ = howfar("seal {at(10)}")
+    _ = howfar("add", lines("b", "x@10"))
+    for second in [20, 30] { _ = howfar("seal {at(second)}") }
+    for options in ["--console a --console b --console a", ""] {
+      expect howfar("unseal {options}") == ""
+      expect howfar("status").ends_with("a        {at(1)}\nb        {at(10)}\n")
+    }
+
+    expect refusal("add", lines("b", "x@9")).contains("too late")
+    _ = howfar("seal {at(5)}")
+    expect howfar("status").ends_with("a        {at(5)}\nb        {at(10)}\n")
+  })
+}
+
+test "a batch isn't stored twice after its seal is taken back" with scenarios {
+  with_store(() => {
+    batches = [lines("a", "on@0 x@1"), lines("a", "y@1")]
+    for batch in batches { _ = howfar("add", batch) }
+    for command in ["seal {at(10)}", "seal {at(20)}", "unseal"] { _ = howfar(command) }
+    for batch in batches {
+      expect howfar("add", batch) == "these events are already stored\n"
+    }
+
+    expect howfar("add", lines("a", "x@1")) == "added 1 event\n"
+    expect howfar("events") == lines("a", "on@0 x@1 y@1 x@1")
+  })
+}
+
 test "a leap second shuts out no later event" with scenarios {
   event = lines("a", "x@0")
   with_store(() => {

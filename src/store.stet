@@ -50,6 +50,11 @@ pub fn ConsoleState.seal(edit self, until: Moment) {
   }
 }
 
+pub fn ConsoleState.unseal(edit self, last_event: Moment) {
+  @clock = last_event
+  @are_receipts_sealed = false
+}
+
 pub data SavedQuery {
   query: Query,
   log_file: Size,      // holds the finished sessions
@@ -227,6 +232,21 @@ pub fn Store.find_rows(self, ids: [Size]) -> Map<Size, Row> {
   }
 
   rows
+}
+
+// The time of each of these consoles' last events. It reads only as far back as it has to.
+pub fn Store.last_times(self, consoles: Set<Size>) -> Map<Size, Moment> {
+  var found = Map<Size, Moment>()
+  for summary in reverse @manifest.segments {
+    if found.size == consoles.size { break }
+
+    timeline = @segment(summary).timeline()
+    for at, console in reverse timeline.consoles {
+      if consoles.has(console) and not found.has(console) { found[console] = timeline.times[at] }
+    }
+  }
+
+  found
 }
 
 // One console's events among the ids `from..until`.
