@@ -5,6 +5,7 @@ import io
 import sha256
 import time
 import ./event { Event, Name }
+import ./executor
 import ./segment { Row }
 import ./store { ConsoleState, Refused, Store }
 
@@ -123,6 +124,7 @@ pub fn seal(edit store: Store, console_names: [Text], until: Moment, now: Moment
 pub fn unseal(edit store: Store, console_names: [Text]) {
   var clocks = store.last_times(store.manifest.select_consoles(console_names))
   clocks.retain((number, clock) => clock < store.manifest.consoles[number].clock)
+  executor.check_none_reopens(store, clocks)
   for number, clock in clocks { store.manifest.consoles[number].unseal(clock) }
 }
 

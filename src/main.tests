@@ -331,6 +331,44 @@ test "a run counts sessions, and picks up those that were open" with scenarios {
   })
 }
 
+test "a seal that finished a saved session stays until its query is dropped" with scenarios {
+  with_boots(() => {
+    _ = howfar("seal {at(102)}")
+    _ = howfar(each("run boot", "compare boot --console a"))
+    (status, sessions) = (howfar("status"), howfar("sessions boot"))
+    expect refusal("unseal")
+      == "b can't be unsealed, since the query boot has saved a session that the seal finished; "
+        + "drop the query first"
+    expect (howfar("status"), howfar("sessions boot")) == (status, sessions)
+    expect howfar("unseal --console a") == ""
+
+    for command in ["drop boot", "unseal"] { expect howfar(command) == "" }
+    _ = howfar("add", lines("b", "kernel@2 login@3 off@4"))
+    _ = howfar("define boot", boot_query)
+    expect howfar("run boot").contains("Reached every step: 2 sessions")
+  })
+}
+
+test "a session that a run left pending carries on after unseal" with scenarios {
+  with_boots(() => {
+    for command in ["seal {at(101)}", "run boot", "seal {at(500)}", "unseal"] {
+      _ = howfar(command)
+    }
+
+    _ = howfar("add", lines("b", "kernel@2 login@3 off@4"))
+    expect howfar("run boot").contains("Reached every step: 2 sessions")
+  })
+}
+
+test "a session no longer depends on its seal once a later event is stored" with scenarios {
+  with_boots(() => {
+    for command in ["seal {at(102)}", "run boot"] { _ = howfar(command) }
+    _ = howfar("add", lines("b", "x@102"))
+    for command in ["seal {at(500)}", "unseal"] { _ = howfar(command) }
+    expect howfar("status").contains("b        {at(102)}\n")
+  })
+}
+
 test "a query can be dropped, but not changed" with scenarios {
   with_boots(() => {
     stricter = boot_query.replace("30s", "1s")

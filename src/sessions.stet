@@ -35,6 +35,12 @@ pub fn Session.end_id(self, next_id: Size) -> Size {
   }
 }
 
+// Whether the silence that finished it would be too short, if its console's clock went back to
+// this.
+pub fn Session.reopens_at(self, query: Query, clock: Moment) -> Bool {
+  @ending is some(:idle(last)) and query.session.idle is some(idle) and clock - last.time <= idle
+}
+
 pub data OpenSession { first: Mark, last: Mark, tracker: Tracker }
 
 pub type Splitter { open: Map<Size, OpenSession> = Map() }
