@@ -7,7 +7,7 @@ import time
 import ./event { Event, Name }
 import ./executor
 import ./segment { Row }
-import ./store { ConsoleState, Refused, Store }
+import ./store { ConsoleState, Manifest, Refused, Store }
 
 // A clock can't go back past an event, so one wild timestamp would shut its console out for good.
 // This leaves room for a bench that has the wrong time zone.
@@ -54,8 +54,9 @@ pub fn add(edit store: Store, take input: io.Reader, now: Moment) -> Added {
 
   claim if succeeds and result is :events(_) { Batch.finish returned _ }
   claim if succeeds and result is :repeated {
-    identical(store.manifest, old store.manifest)
-      and any console in store.manifest.consoles { not console.receipts.is_empty() }
+    identical(store.manifest, old store.manifest) and any console in store.manifest.consoles {
+      not console.receipts.is_empty() or console.receipts_from > 0
+    }
   }
 
   before = copy store.manifest
@@ -90,7 +91,41 @@ pub fn add(edit store: Store, take input: io.Reader, now: Moment) -> Added {
   if too_late is some(refused) { fail refused }
 
   batch.finish(edit store, digest, proof_only(before.consoles))
+  if repeats_without_receipt(store, before, batch.consoles) {
+    store.manifest = before
+    return :repeated
+  }
+
   :events(store.manifest.event_count() - before.event_count())
+}
+
+// Whether the batch that the store has gained since `before` could be one whose receipts were
+// erased. Its digest can't be worked out again, so this looks for the same events in a row.
+fn repeats_without_receipt(store: Store, before: Manifest, consoles: Set<Size>) -> Bool {
+  is_in_doubt = consoles.all(
+    number => before.consoles.get(number) is some(console)
+      and console.receipts_from > 0
+      and console.clock == store.manifest.consoles[number].clock
+  )
+  if consoles.is_empty() or not is_in_doubt { return false }
+
+  first_id = before.event_count()
+  ids = store.find_ids((id, number, moment) => {
+    console = before.consoles[number]
+    id >= first_id
+      or (id < console.receipts_from and moment == console.clock and consoles.has(number))
+  })
+
+  // Searching text takes linear time. A blank line stands for the events that were left out.
+  rows = store.find_rows(ids)
+  var stored = "\n", added = "\n"
+  for id in ids {
+    edit text = if id < first_id { stored } else { added }
+    text.add(before.event(rows[id]).json() + "\n")
+    if not rows.has(id + 1) { stored.add("\n") }
+  }
+
+  stored.contains(added)
 }
 
 // Records that these consoles have no more events to come before `until`. That's the only way to
@@ -125,7 +160,9 @@ pub fn unseal(edit store: Store, console_names: [Text]) {
   var clocks = store.last_times(store.manifest.select_consoles(console_names))
   clocks.retain((number, clock) => clock < store.manifest.consoles[number].clock)
   executor.check_none_reopens(store, clocks)
-  for number, clock in clocks { store.manifest.consoles[number].unseal(clock) }
+
+  next_id = store.manifest.event_count()
+  for number, clock in clocks { store.manifest.consoles[number].unseal(clock, next_id) }
 }
 
 fn parse_line(line: [u8], line_number: Int) -> Event {

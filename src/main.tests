@@ -761,6 +761,58 @@ test "sessions that the first release saved can be chosen and compared" with sce
   })
 }
 
+// The last release without `unseal` added these batches, sealed c at 500 and the others at 50, and
+// ran "boot".
+const sealed_store = embed "golden/sealed_store/"
+
+fn sealed_batches() -> List<Text> {
+  [
+    lines("a", "on@0 rom@1"),
+    lines("c", "on@0"),
+    lines("a", "x@1") + lines("b", "on@5"),
+    lines("a", "y@1 y@1 y@1 y@1 y@1"),
+  ]
+}
+
+fn with_sealed_store(scene: fn()) {
+  with_machine(() => {
+    for (name, contents) in sealed_store { write_file("db/{name}", contents) }
+    scene()
+  })
+}
+
+test "an older release's seal can be taken back" with scenarios {
+  with_sealed_store(() => {
+    expect refusal("unseal").starts_with("c can't be unsealed")
+    expect howfar("unseal --console a --console b") == ""
+    expect howfar("status").contains("a        {at(1)}\nb        {at(5)}\nc        {at(500)}\n")
+    expect howfar("add", lines("a", "kernel@1 login@2 off@3")) == "added 3 events\n"
+    expect howfar("run boot").contains("Reached every step: 1 session")
+  })
+}
+
+test "a batch isn't stored twice after an older release's seal is taken back" with scenarios {
+  with_sealed_store(() => {
+    for command in ["drop boot", "seal {at(60)}", "unseal"] { _ = howfar(command) }
+
+    // None of these was stored in a row before the seal.
+    fresh = ["rom@1 x@1", "x@1 y@1", "y@1 y@1 y@1 y@1 y@1 y@1", "p@1 q@1", "q@1"].map(
+      script => lines("a", script)
+    )
+    for batch in fresh {
+      for retry in sealed_batches()[1..] {
+        expect howfar("add", retry) == "these events are already stored\n"
+      }
+
+      expect howfar("add", batch).starts_with("added")
+      for command in ["seal {at(60)}", "unseal"] { _ = howfar(command) }
+    }
+
+    expect refusal("add", sealed_batches()[0]).contains("too late")
+    expect howfar("events") == (sealed_batches() + fresh).join("")
+  })
+}
+
 const reading_commands: List<Text> = [
   "check",
   "events",

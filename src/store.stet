@@ -23,6 +23,9 @@ pub data ConsoleState {
   receipts: List<[u8; 32]> = [],
   // A seal has moved the clock past those batches too, so their receipts don't count for now.
   are_receipts_sealed: Bool = false,
+  // Those among the events before this id have no receipts, since an older release's seal erased
+  // them.
+  receipts_from: Size = 0,
 }
 
 pub fn ConsoleState.has_receipt(self, digest: [u8; 32]) -> Bool {
@@ -37,6 +40,7 @@ pub fn ConsoleState.record_event(edit self, time: Moment) {
     @clock = time
     @receipts.clear()
     @are_receipts_sealed = false
+    @receipts_from = 0
   }
 }
 
@@ -50,9 +54,10 @@ pub fn ConsoleState.seal(edit self, until: Moment) {
   }
 }
 
-pub fn ConsoleState.unseal(edit self, last_event: Moment) {
+pub fn ConsoleState.unseal(edit self, last_event: Moment, next_id: Size) {
   @clock = last_event
   @are_receipts_sealed = false
+  if @receipts.is_empty() { @receipts_from = next_id }
 }
 
 pub data SavedQuery {
@@ -222,6 +227,20 @@ pub fn Store.add_file(edit self, contents: [u8]) -> Size {
 
 pub fn Store.segment(self, summary: Summary) -> Segment {
   Segment.open(@path(summary.file), summary)
+}
+
+// The ids of the events that pass a test of their id, console and time.
+pub fn Store.find_ids(self, is_wanted: fn(Size, Size, Moment) -> Bool) -> List<Size> {
+  var ids = List<Size>()
+  for summary in @manifest.segments {
+    timeline = @segment(summary).timeline()
+    for at, console in timeline.consoles {
+      id = summary.first_id + at
+      if is_wanted(id, console, timeline.times[at]) { ids.push(id) }
+    }
+  }
+
+  ids
 }
 
 // Reads the events with these ids.
