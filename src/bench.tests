@@ -16,6 +16,7 @@ pub type Bench {
   tick: Duration,  // Gaps and limits are multiples of this, so that they often meet exactly.
   consoles: List<Text>,
   events: List<Sample> = [],
+  batches: List<List<Sample>> = [],
   clocks: Map<Text, Moment> = Map(),
   queries: Map<Text, Defined> = Map(),
 }
@@ -31,12 +32,19 @@ pub fn Bench.new(seed: u64) -> Bench {
 
 pub fn Bench.act(edit self) {
   name: Text = ["p", "q", "r"][@rng.below(3)]
-  match @rng.below(16) {
+  match @rng.below(20) {
     0..=4 => @add()
     5 | 6 => @seal()
     7 => @add_too_late()
+    16 | 17 => @unseal()
+    18 => @add_again()
     _ if not @queries.has(name) => @define(name)
     8 => @drop(name)
+    19 => {
+      @seal()
+      @run(name)
+      @unseal()
+    }
     else => @run(name)
   }
 }
@@ -44,7 +52,7 @@ pub fn Bench.act(edit self) {
 pub fn Bench.finish(edit self) {
   @define("last")
   for name in @queries.keys() { @run(name) }
-  expect howfar("events") == @events.map(event => event.line()).join("")
+  expect howfar("events") == lines_of(@events)
   expect howfar("check") == "ok\n"
 }
 
@@ -55,7 +63,7 @@ fn Bench.random_gap(edit self) -> Duration {
 }
 
 fn Bench.add(edit self) {
-  var batch = ""
+  var batch = List<Sample>()
   for _ in 0..@rng.below(25) {
     console = copy @consoles[@rng.below(@consoles.size)]
 
@@ -64,12 +72,23 @@ fn Bench.add(edit self) {
     kind = model.kinds[@rng.below(model.kinds.size)]
     tag = model.tags.get(@rng.below(2 * model.tags.size))
     event = Sample { serial: @events.size, console, time: moment, kind, n: @rng.below(2), tag }
-    batch.add(event.line())
+    batch.push(event)
     @events.push(event)
     @clocks[console] = moment
   }
 
-  _ = howfar("add", batch)
+  _ = howfar("add", lines_of(batch))
+  if not batch.is_empty() { @batches.push(batch) }
+}
+
+fn Bench.add_again(self) {
+  for batch in @batches.last_items(2) {
+    if batch.any(event => event.time == @clocks[event.console]) {
+      expect howfar("add", lines_of(batch)) == "these events are already stored\n"
+    } else {
+      expect refusal("add", lines_of(batch)).contains("too late")
+    }
+  }
 }
 
 // The second batch's first line would move a clock if it were kept.
@@ -92,6 +111,37 @@ fn Bench.seal(edit self) {
   for name in @clocks.keys() {
     if named.is_empty() or named.has(name) { @clocks[name] = max(@clocks[name], until) }
   }
+}
+
+// It has to be refused just when a session that some query has finished would be pending again.
+fn Bench.unseal(edit self) {
+  named = @clocks.keys().filter(_ => @rng.below(3) == 0)
+  var clocks = copy @clocks, reasons = List<Text>()
+  for console, own_events in @events.group_by(event => event.console) {
+    if not (named.is_empty() or named.has(console)) { continue }
+
+    clocks[console] = own_events[own_events.size - 1].time
+    for name, defined in @queries {
+      open = model.sessions(defined.question, own_events, clocks[console])
+          .first_where(boot => boot.record.outcome == "pending")
+        else continue
+      if defined.boots.any(boot => boot.first == open.first and boot.record.outcome != "pending") {
+        reasons.push("{console} can't be unsealed, since the query {name} ")
+      }
+    }
+  }
+
+  command = "unseal" + named.map(name => " --console {name}").join("")
+  if reasons.is_empty() {
+    expect howfar(command) == ""
+    @clocks = clocks
+  } else {
+    given = refusal(command)
+    expect reasons.any(reason => given.starts_with(reason))
+  }
+
+  status = howfar("status")
+  for console, clock in @clocks { expect status.contains("{console}   {time.format(clock)}\n") }
 }
 
 fn Bench.define(edit self, name: Str) {
@@ -152,6 +202,8 @@ fn Bench.run(edit self, name: Str) {
   defined.printed = printed
   defined.boots = boots
 }
+
+fn lines_of(events: [Sample]) -> Text { events.map(event => event.line()).join("") }
 
 fn sorted_lines(boots: [Boot]) -> List<Text> {
   boots.map(boot => json.encode(boot.record)).sorted()

@@ -624,13 +624,13 @@ test "sessions takes no value from an event that's newer than the last run" with
   })
 }
 
-// Batches, seals, and the definitions, runs and drops of several queries come in a random order.
-// Each run has to agree with a model that starts from nothing.
+// Batches, retries, seals, unseals, and the definitions, runs and drops of several queries come in
+// a random order. Each run has to agree with a model that starts from nothing.
 test "every run matches the model, however the events arrive" (seed: u64) with scenarios {
   set_time_limit(120s)
   with_machine(() => {
     var bench = Bench.new(seed)
-    for _ in 0..24 { bench.act() }
+    for _ in 0..30 { bench.act() }
     bench.finish()
   })
 }
@@ -1052,6 +1052,7 @@ table Action | arguments: Str {
   add        | "db add more"
   add_other  | "db add other"
   seal       | "db seal 1970-01-01T00:02:00Z"
+  unseal     | "db unseal"
   define     | "db define second query"
   run        | "db run boot"
   compare    | "db compare boot --by on.fw"
@@ -1063,6 +1064,7 @@ const state_commands: List<Text> = ["db status", "db events", "db sessions boot"
 
 fn with_inputs(scene: fn()) {
   with_boots(() => {
+    _ = howfar("seal {at(15)} --console a")
     write_file("more", lines("a", "on@20 rom@21"))
     write_file("other", lines("a", "kernel@21") + lines("c", "on@0"))
     write_file("query", boot_query)
@@ -1074,6 +1076,14 @@ test "seal, define, run, compare and drop are all or nothing" with scenarios {
   set_time_limit(300s)
   action = each(Action.seal, Action.define, Action.run, Action.compare, Action.drop)
   with_inputs(() => check_all_or_nothing(action.arguments, reads: state_commands))
+}
+
+test "unseal is all or nothing" with scenarios {
+  set_time_limit(120s)
+  with_inputs(() => {
+    _ = howfar("seal {at(120)}")
+    check_all_or_nothing("db unseal", reads: state_commands)
+  })
 }
 
 fn numbered_files() -> List<List<u8>?> {
@@ -1151,4 +1161,14 @@ test "two commands at once act as if one ran after the other" with scenarios {
   first = each(Action.all)
   second = each(Action.all)
   with_inputs(() => check_concurrent(first.arguments, second.arguments, reads: state_commands))
+}
+
+// Under this seal, the add is too late, and the run finishes a session that then stops the unseal.
+test "unseal takes turns with the commands that its seal affects" with scenarios {
+  set_time_limit(120s)
+  other = each(Action.add, Action.run)
+  with_inputs(() => {
+    _ = howfar("seal {at(120)}")
+    check_concurrent("db unseal", other.arguments, reads: state_commands)
+  })
 }

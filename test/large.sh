@@ -1,6 +1,6 @@
 #!/bin/sh
 # Puts about two million events through the built program, from four writers at once, and kills it
-# partway through an add and a run.
+# partway through an add, a run and an unseal.
 set -eu
 
 # Each of a rack's 50 consoles boots 800 times. Boot n reaches n % 4 steps, among ten other events,
@@ -77,6 +77,13 @@ step               on.fw  reached   share  stopped  pending  median  slowest
 3 stage n=3        0            0    0.0%        -        0       -        -
 3 stage n=3        1       39,800   49.8%        -      200  1.000s   1.000s
 END
+
+# Each rack's last events are in a different segment.
+"$PROGRAM" db status > unsealed
+"$PROGRAM" db seal 2026-03-01T12:00:00Z
+interrupt 0.02 unseal
+"$PROGRAM" db unseal
+"$PROGRAM" db status | diff unsealed -
 
 test "$("$PROGRAM" db sessions boot --where stage.n=1 --console a-0 | wc -l)" -eq 600
 test "$("$PROGRAM" db sessions boot | wc -l)" -eq 160000
