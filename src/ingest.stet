@@ -157,12 +157,40 @@ pub fn seal(edit store: Store, console_names: [Text], until: Moment, now: Moment
 
 // Moves these consoles' clocks back to their last events.
 pub fn unseal(edit store: Store, console_names: [Text]) {
+  // It changes no event and no query, and one that's refused changes nothing.
+  claim never uses files except [files.read]
+  claim identical(store.manifest, Manifest {
+    ..old store.manifest,
+    consoles: store.manifest.consoles,
+  })
+
+  claim if fails { identical(store.manifest, old store.manifest) }
+
+  // It leaves the other consoles alone, moves no clock forward, and forgets no batch.
+  claim store.manifest.consoles.size == (old store.manifest.consoles).size
+  claim every n, before in old store.manifest.consoles {
+    after = store.manifest.consoles[n]
+    if console_names.is_empty() or console_names.has(before.name) {
+      after.name == before.name
+        and after.clock <= before.clock
+        and after.receipts == before.receipts
+    } else {
+      after == before
+    }
+  }
+
   var clocks = store.last_times(store.manifest.select_consoles(console_names))
   clocks.retain((number, clock) => clock < store.manifest.consoles[number].clock)
   executor.check_none_reopens(store, clocks)
 
   next_id = store.manifest.event_count()
-  for number, clock in clocks { store.manifest.consoles[number].unseal(clock, next_id) }
+  for number, clock in clocks {
+    invariant every n, before in old store.manifest.consoles {
+      clocks.has(n) or store.manifest.consoles[n] == before
+    }
+
+    store.manifest.consoles[number].unseal(clock, next_id)
+  }
 }
 
 fn parse_line(line: [u8], line_number: Int) -> Event {

@@ -349,6 +349,15 @@ test "a seal that finished a saved session stays until its query is dropped" wit
   })
 }
 
+test "a saved session holds its seal even if the idle time is zero" with scenarios {
+  with_store(() => {
+    _ = howfar("define boot", boot_query.replace("100s", "0s"))
+    _ = howfar("add", lines("a", "on@0"))
+    for command in ["seal {at(1)}", "run boot"] { _ = howfar(command) }
+    expect refusal("unseal").starts_with("a can't be unsealed")
+  })
+}
+
 test "a session that a run left pending carries on after unseal" with scenarios {
   with_boots(() => {
     for command in ["seal {at(101)}", "run boot", "seal {at(500)}", "unseal"] {

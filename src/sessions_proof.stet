@@ -296,3 +296,53 @@ proof fn pending_completes(splitter: Splitter, pending: [Session], query: Query,
     summary_is_session(pending[at], open, query, history, first, count - 1)
   }
 }
+
+proof fn session_goes_back(
+  session: Session,
+  query: Query,
+  past: History,
+  clock: Moment,
+  first: Int,
+) {
+  require is_session(session, query, past, first), session.ending is not none
+  require clock <= past.clock, not session.reopens_at(query, clock)
+  claim is_session(session, query, History { ..past, clock }, first)
+
+  earlier = History { ..past, clock }
+  prove every last in first..past.events.size {
+    if spans(session, query, past, first, last) { spans(session, query, earlier, first, last) }
+  }
+}
+
+proof fn none_begins_after_last(query: Query, past: History, count: Int) {
+  claim every at in 0..count {
+    if begins_at(query, past, at) {
+      beginnings(query, past, count).last() is some(last) and at <= last
+    }
+  }
+
+  if count > 0 { none_begins_after_last(query, past, count - 1) }
+}
+
+proof fn earlier_agrees(
+  open: OpenSession?,
+  saved: [Session],
+  query: Query,
+  past: History,
+  clock: Moment,
+) {
+  require agrees(open, saved, query, past), clock <= past.clock
+  require every session in saved { not session.reopens_at(query, clock) }
+  claim agrees(open, saved, query, History { ..past, clock })
+
+  earlier = History { ..past, clock }
+  count = past.events.size
+  firsts = beginnings(query, past, count)
+  beginnings_stay(query, earlier, past, count)
+  prove every n, session in saved { is_session(session, query, earlier, firsts[n]) } by {
+    session_goes_back(session, query, past, clock, firsts[n])
+  }
+
+  // Without start events, the last session takes in the last event, which so keeps its boundary.
+  none_begins_after_last(query, earlier, count)
+}

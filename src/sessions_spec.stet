@@ -138,6 +138,16 @@ pub spec fn only_adds(before: [Session], after: [Session], console: Size) -> Boo
   }
 }
 
+// A clock can go back if that reopens no saved session. The saved and open sessions are then right
+// for the earlier clock, as if it had never been later, so the next run can carry on from there.
+pub proof fn clock_can_go_back(splitter: Splitter, query: Query, past: Past, clock: Moment) {
+  require splitter.has_split(query, past), clock <= past.history.clock
+  require every session in past.saved { not session.reopens_at(query, clock) }
+  claim splitter.has_split(query, Past { ..past, history: History { ..past.history, clock } })
+
+  earlier_agrees(splitter.open.get(past.history.console), past.saved, query, past.history, clock)
+}
+
 // Of its console's events, those from a session's first id up to its `end_id` are just its own. So
 // they leave out the start that restarts it, and any event between sessions.
 pub proof fn ids_cover_own_events(

@@ -97,6 +97,12 @@ pub fn Manifest.event(self, row: Row) -> Event {
 
 // The numbers of the consoles with these names, or of them all if there are no names.
 pub fn Manifest.select_consoles(self, names: [Text]) -> Set<Size> {
+  claim if succeeds {
+    every number, console in @consoles {
+      result.has(number) == (names.is_empty() or names.has(console.name))
+    }
+  }
+
   var numbers = Set<Size>()
   for number, console in @consoles {
     if names.is_empty() or names.has(console.name) { numbers.add(number) }
@@ -255,6 +261,10 @@ pub fn Store.find_rows(self, ids: [Size]) -> Map<Size, Row> {
 
 // The time of each of these consoles' last events. It reads only as far back as it has to.
 pub fn Store.last_times(self, consoles: Set<Size>) -> Map<Size, Moment> {
+  claim if succeeds {
+    every console, _ in result { consoles.has(console) }
+  }
+
   var found = Map<Size, Moment>()
   for summary in reverse @manifest.segments {
     if found.size == consoles.size { break }
