@@ -184,13 +184,7 @@ pub fn unseal(edit store: Store, console_names: [Text]) {
   executor.check_none_reopens(store, clocks)
 
   next_id = store.manifest.event_count()
-  for number, clock in clocks {
-    invariant every n, before in old store.manifest.consoles {
-      clocks.has(n) or store.manifest.consoles[n] == before
-    }
-
-    store.manifest.consoles[number].unseal(clock, next_id)
-  }
+  for number, clock in clocks { store.manifest.consoles[number].unseal(clock, next_id) }
 }
 
 fn parse_line(line: [u8], line_number: Int) -> Event {

@@ -307,11 +307,6 @@ proof fn session_goes_back(
   require is_session(session, query, past, first), session.ending is not none
   require clock <= past.clock, not session.reopens_at(query, clock)
   claim is_session(session, query, History { ..past, clock }, first)
-
-  earlier = History { ..past, clock }
-  prove every last in first..past.events.size {
-    if spans(session, query, past, first, last) { spans(session, query, earlier, first, last) }
-  }
 }
 
 proof fn none_begins_after_last(query: Query, past: History, count: Int) {
@@ -338,7 +333,6 @@ proof fn earlier_agrees(
   earlier = History { ..past, clock }
   count = past.events.size
   firsts = beginnings(query, past, count)
-  beginnings_stay(query, earlier, past, count)
   prove every n, session in saved { is_session(session, query, earlier, firsts[n]) } by {
     session_goes_back(session, query, past, clock, firsts[n])
   }
