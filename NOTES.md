@@ -37,7 +37,7 @@
 - A seal covers only the consoles that the store already knows, and never moves a clock back. An
   event at exactly the sealed time is still accepted.
 - `unseal` moves each chosen console's clock back to its own last stored event, however many seals
-  have moved it. One that's already there is left as it is. It can be sealed again at any time.
+  have moved it. One that's already there is left as it is. A new seal may be earlier or later.
 - `unseal` is refused if a console is unknown, or if a query has saved a session of it that would
   still be pending without the seal. A query that has merely run since the seal is no obstacle.
 - A batch with the same lines as a stored one adds nothing. It's answered with "already stored", or

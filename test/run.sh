@@ -31,6 +31,13 @@ expect_exit 0 "$PROGRAM" db seal 2026-03-01T09:10:00Z
 expect_exit 0 "$PROGRAM" db run boot
 diff "$example/report.txt" out
 
+# Its seal can be taken back once the query is dropped.
+expect_exit 1 "$PROGRAM" db unseal --console rack-2
+expect_text err "rack-2 can't be unsealed"
+expect_exit 0 "$PROGRAM" db drop boot
+expect_exit 0 "$PROGRAM" db unseal --console rack-2
+expect_exit 0 "$PROGRAM" db define boot "$example/boot.json"
+
 # Its comparison.
 expect_exit 0 "$PROGRAM" soak init
 expect_exit 0 "$PROGRAM" soak add "$example/soak.jsonl"
@@ -54,3 +61,4 @@ expect_text err 'db/00000001.blocks is damaged'
 
 expect_exit 0 "$PROGRAM" --help
 expect_text out usage
+expect_text out unseal
