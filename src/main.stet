@@ -15,6 +15,16 @@ import ./query { Query }
 import ./report
 import ./store { Manifest }
 
+// A command looks its store's name up once, and reaches every file through that open folder. So it
+// never touches another store that's given the name meanwhile. Only its input is read by name.
+claim never uses files except [
+  io.Folder.open_to_read, io.Folder.open_to_edit, io.Folder.open_or_create, io.Folder.exists,
+  io.Folder.list_names, io.Folder.lock, io.Folder.open, io.Folder.open_to_write,
+  io.Folder.create_new, io.Folder.save, io.Folder.remove, io.File.size, io.File.read_exact,
+  io.File.add, io.File.write_at, io.File.resize, io.File.sync, io.File.into_reader,
+  io.reader_or_stdin, io.Reader.each_line, io.Reader.read_all,
+]
+
 // Stores events from serial consoles, and finds how far each boot got.
 data Options { folder: cli.File, command: Command }
 
@@ -188,6 +198,9 @@ fn report_error(exit_code: u8, message: Str) -> u8 {
 }
 
 fn main() -> u8 {
+  claim io.Folder.open_to_read.calls.size + io.Folder.open_to_edit.calls.size
+    + io.Folder.open_or_create.calls.size <= 1
+
   options = cli.read<Options>("howfar") catch e { return cli.report(e) }
   execute(options.folder.path(), options.command) catch failure {
     return match failure {

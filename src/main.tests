@@ -1,5 +1,6 @@
 // These tests run the real main on a simulated machine.
 import json
+import sim
 import server/scenarios {
   CommandResult, check_all_or_nothing, check_concurrent, main_host, read_file, read_file_bytes,
   remove_file, run_command, write_file, start_command, move_clock, wait,
@@ -1179,5 +1180,80 @@ test "unseal takes turns with the commands that its seal affects" with scenarios
   with_inputs(() => {
     _ = howfar("seal {at(120)}")
     check_concurrent("db unseal", other.arguments, reads: state_commands)
+  })
+}
+
+// Every file in this folder, by its name there.
+fn files_in(folder: Str) -> Map<Text, List<u8>> {
+  main_host().edit_disk((edit disk) => {
+    var files = Map<Text, List<u8>>()
+    for path, contents in disk.files {
+      if path.strip_prefix("{folder}/") is some(name) { files[name] = contents }
+    }
+
+    files
+  })
+}
+
+fn write_files(folder: Str, files: Map<Text, List<u8>>) {
+  for name, contents in files { write_file("{folder}/{name}", contents) }
+}
+
+// Moves "db" to "aside", and "twin" into its place.
+fn swap_stores() {
+  main_host().edit_disk((edit disk) => {
+    with Fs = edit disk {
+      expect Fs.rename(:path("db"), :path("aside")) is :done
+      expect Fs.rename(:path("twin"), :path("db")) is :done
+    }
+  })
+}
+
+// What a command answered, and what the store in this folder holds after it.
+fn outcome(answer: CommandResult, folder: Str) -> (CommandResult, List<CommandResult>) {
+  (answer, state_commands.map(command => run_command(command.replace_first("db", folder))))
+}
+
+test "a command works wholly on one store, whenever another takes its name" with scenarios {
+  set_time_limit(300s)
+  command = each(
+    Action.all.map(action => action.arguments)
+      + ["db add", "db init", "db status", "db check", "db explain boot", "db sessions boot"]
+  )
+  input = lines("a", "x@30")
+  with_inputs(() => {
+    _ = run_command("twin init")
+    _ = run_command("twin add", input: lines("a", "on@1 rom@2") + lines("z", "on@0"))
+    _ = run_command("twin define boot query")
+    stores = [files_in("db"), files_in("twin")]
+    expected = stores.map(files => {
+      write_files("alone", files)
+      alone = outcome(run_command(command.replace_first("db", "alone"), input: input), "alone")
+      for name, _ in files_in("alone") { remove_file("alone/{name}") }
+      alone
+    })
+
+    for operation in 1..1000 {
+      (answer, swapped) = sim.pause_at_file_operation(
+        operation,
+        1m,
+        () => run_command(command, input: input),
+        _ => swap_stores(),
+      )
+      if swapped is none { return }
+
+      on_first = outcome(answer, "aside") == expected[0] and files_in("db") == stores[1]
+      on_second = outcome(answer, "db") == expected[1] and files_in("aside") == stores[0]
+      expect on_first or on_second
+
+      for folder in ["db", "aside"] {
+        for name, _ in files_in(folder) { remove_file("{folder}/{name}") }
+      }
+
+      write_files("db", stores[0])
+      write_files("twin", stores[1])
+    }
+
+    panic("no command makes that many file operations")
   })
 }
