@@ -23,6 +23,8 @@
 10. `unseal` never removes or alters a stored event, and each console's events stay in time order.
 11. `unseal` takes effect for all the chosen consoles or for none, even across a crash, and moves no
     other console's clock.
+12. A command works wholly on one store, and never changes or deletes another's files. Events that
+    `add` acknowledged are in the store that took them, whatever its folder is renamed to.
 
 ## Other rules that a user would notice
 - A disqualified attempt keeps the steps that it had reached, so a boot that reaches the kernel and
@@ -73,6 +75,9 @@
   could pass in one.
 - `sessions` prints the finished ones in the order they were saved, and then the pending ones.
 - A query can't be changed, only dropped and defined again. Dropping a missing one succeeds.
+- A command works on the store that STORE named when it started, even if it then waits for its input
+  or its turn. If that folder is deleted meanwhile, it fails with exit code 2.
+- STORE may be a link, but a store's own files may not be.
 - `init` refuses a folder that holds other files, and leaves an existing store and its segment size
   as they are.
 - Commands that write take turns, and wait for readers. So an `events` or a `sessions` whose output

@@ -1,6 +1,5 @@
 // Adds events to a store. No event is accepted behind its console's clock, which is what lets a
 // query call a session finished. Only `unseal` moves a clock back.
-import file_changes
 import io
 import sha256
 import time
@@ -21,10 +20,10 @@ pub type Added = events(Size) | repeated
 
 // Waits for all of a batch, before the store is locked. A stream may stay open for days, or come
 // from a command that needs the same store, so it's copied to a file first.
-pub fn receive(folder: Path, take input: io.Reader) -> io.Reader {
+pub fn receive(folder: io.Folder, take input: io.Reader) -> io.Reader {
   if input.size() is not none { return input }
 
-  file = file_changes.create_unnamed(folder)
+  file = store.create_scratch(folder)
 
   // Reading the copy drops one byte-order mark and each CR LF, which gives exactly these lines.
   var buffer = copy "\u{feff}".bytes, line_number = 0

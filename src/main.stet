@@ -18,11 +18,25 @@ import ./store { Manifest }
 // A command looks its store's name up once, and reaches every file through that open folder. So it
 // never touches another store that's given the name meanwhile. Only its input is read by name.
 claim never uses files except [
-  io.Folder.open_to_read, io.Folder.open_to_edit, io.Folder.open_or_create, io.Folder.exists,
-  io.Folder.list_names, io.Folder.lock, io.Folder.open, io.Folder.open_to_write,
-  io.Folder.create_new, io.Folder.save, io.Folder.remove, io.File.size, io.File.read_exact,
-  io.File.add, io.File.write_at, io.File.resize, io.File.sync, io.File.into_reader,
-  io.reader_or_stdin, io.Reader.each_line, io.Reader.read_all,
+  open_folder,
+  io.Folder.exists,
+  io.Folder.list_names,
+  io.Folder.lock,
+  io.Folder.open,
+  io.Folder.open_to_write,
+  io.Folder.create_new,
+  io.Folder.save,
+  io.Folder.remove,
+  io.File.size,
+  io.File.read_exact,
+  io.File.add,
+  io.File.write_at,
+  io.File.resize,
+  io.File.sync,
+  io.File.into_reader,
+  io.reader_or_stdin,
+  io.Reader.each_line,
+  io.Reader.read_all,
 ]
 
 // Stores events from serial consoles, and finds how far each boot got.
@@ -89,7 +103,17 @@ fn Filters.choice(self, manifest: Manifest) -> Choice {
   }
 }
 
-fn execute(folder: Path, command: Command) {
+fn open_folder(path: Path, command: Command) -> io.Folder {
+  match command {
+    :init(_) => io.Folder.open_or_create(path)
+    :sessions(_, _) | :explain(_) | :events(_) | :status | :check =>
+      store.find(path, may_edit: false)
+    else => store.find(path, may_edit: true)
+  }
+}
+
+fn execute(path: Path, command: Command) {
+  folder = open_folder(path, command)
   match command {
     :init(options) => store.create(folder, options.segment_size)
     :add(file) => add_events(folder, file?.path())
@@ -110,8 +134,7 @@ fn execute(folder: Path, command: Command) {
   }
 }
 
-fn add_events(folder: Path, file: Path?) {
-  store.check_exists(folder)
+fn add_events(folder: io.Folder, file: Path?) {
   var input: io.Reader? = ingest.receive(folder, io.reader_or_stdin(file))
   added = store.change(folder, (edit db) => {
     ingest.add(edit db, input.take() else panic("a change runs once"), Clock.now())
@@ -123,7 +146,7 @@ fn add_events(folder: Path, file: Path?) {
   })
 }
 
-fn define_query(folder: Path, name: Name, file: Path?) {
+fn define_query(folder: io.Folder, name: Name, file: Path?) {
   query = Query.parse(io.reader_or_stdin(file).read_all()) catch json.Error(e) {
     fail store.Refused { reason: "bad query: {e.public_message()}" }
   }
@@ -131,13 +154,13 @@ fn define_query(folder: Path, name: Name, file: Path?) {
   store.change(folder, (edit db) => executor.define(edit db, name, query))
 }
 
-fn drop_query(folder: Path, name: Name) {
+fn drop_query(folder: io.Folder, name: Name) {
   was_there = store.change(folder, (edit db) => executor.drop(edit db, name))
   if not was_there { io.write_stdout("there was no such query\n") }
 }
 
 // The report is printed only once its sessions are durable.
-fn run_query(folder: Path, name: Name, filters: Filters, max_examples: Size) {
+fn run_query(folder: io.Folder, name: Name, filters: Filters, max_examples: Size) {
   io.write_stdout(store.change(folder, (edit db) => {
     choice = filters.choice(db.manifest)
     executor.catch_up(edit db, name)
@@ -147,7 +170,7 @@ fn run_query(folder: Path, name: Name, filters: Filters, max_examples: Size) {
   }))
 }
 
-fn compare_groups(folder: Path, name: Name, filters: Filters, keys: [GroupKey]) {
+fn compare_groups(folder: io.Folder, name: Name, filters: Filters, keys: [GroupKey]) {
   io.write_stdout(store.change(folder, (edit db) => {
     choice = filters.choice(db.manifest)
     executor.catch_up(edit db, name)
@@ -156,7 +179,7 @@ fn compare_groups(folder: Path, name: Name, filters: Filters, keys: [GroupKey]) 
   }))
 }
 
-fn print_sessions(folder: Path, name: Name, filters: Filters) {
+fn print_sessions(folder: io.Folder, name: Name, filters: Filters) {
   db = store.open_to_read(folder)
   saved = db.manifest.query(name)
   choice = filters.choice(db.manifest)
@@ -165,13 +188,13 @@ fn print_sessions(folder: Path, name: Name, filters: Filters) {
   }))
 }
 
-fn explain_query(folder: Path, name: Name) {
+fn explain_query(folder: io.Folder, name: Name) {
   db = store.open_to_read(folder)
   saved = db.manifest.query(name)
   io.write_stdout(report.explain(db, saved.query, saved.next_id))
 }
 
-fn check_store(folder: Path) {
+fn check_store(folder: io.Folder) {
   db = store.open_to_read(folder)
   for summary in db.manifest.segments { _ = db.segment(summary).rows() }
   for _, saved in db.manifest.queries {
@@ -181,7 +204,7 @@ fn check_store(folder: Path) {
   io.write_stdout("ok\n")
 }
 
-fn print_events(folder: Path, console_names: [Text]) {
+fn print_events(folder: io.Folder, console_names: [Text]) {
   db = store.open_to_read(folder)
   consoles = db.manifest.select_consoles(console_names)
   io.with_stdout(
@@ -198,8 +221,7 @@ fn report_error(exit_code: u8, message: Str) -> u8 {
 }
 
 fn main() -> u8 {
-  claim io.Folder.open_to_read.calls.size + io.Folder.open_to_edit.calls.size
-    + io.Folder.open_or_create.calls.size <= 1
+  claim open_folder.calls.size <= 1
 
   options = cli.read<Options>("howfar") catch e { return cli.report(e) }
   execute(options.folder.path(), options.command) catch failure {

@@ -1199,14 +1199,16 @@ fn write_files(folder: Str, files: Map<Text, List<u8>>) {
   for name, contents in files { write_file("{folder}/{name}", contents) }
 }
 
-// Moves "db" to "aside", and "twin" into its place.
-fn swap_stores() {
+// It replaces an empty folder.
+fn move_folder(from: Path, to: Path) {
   main_host().edit_disk((edit disk) => {
-    with Fs = edit disk {
-      expect Fs.rename(:path("db"), :path("aside")) is :done
-      expect Fs.rename(:path("twin"), :path("db")) is :done
-    }
+    with Fs = edit disk { expect Fs.rename(:path(from), :path(to)) is :done }
   })
+}
+
+fn swap_stores() {
+  move_folder("db", "aside")
+  move_folder("twin", "db")
 }
 
 // What a command answered, and what the store in this folder holds after it.
@@ -1255,5 +1257,27 @@ test "a command works wholly on one store, whenever another takes its name" with
     }
 
     panic("no command makes that many file operations")
+  })
+}
+
+test "what a killed add leaves of its stream is removed" with scenarios {
+  with_store(() => {
+    _ = simulate(only: [:crash], () => run_command("db add", input: lines("a", "on@0")))
+    _ = howfar("seal {at(0)}")
+    expect files_in("db").keys().all(name => name == "manifest" or name.ends_with(".blocks"))
+  })
+}
+
+test "an add whose store is deleted fails, and leaves the next one there alone" with scenarios {
+  with_store(() => {
+    adding = start_command("db add")
+    adding.type_text(lines("a", "on@0"))
+    wait(1s)
+    _ = run_command("twin init")
+    remove_file("db/manifest")
+    move_folder("twin", "db")
+    adding.close_input()
+    expect adding.wait_for_exit(5s) == 2
+    expect howfar("events") == ""
   })
 }

@@ -95,8 +95,7 @@ pub type Segment {
   first_ids: Map<Name, Size> = Map(),
 }
 
-pub fn Segment.open(path: Path, summary: Summary) -> Segment {
-  file = io.open(path)
+pub fn Segment.open(take file: io.File, summary: Summary) -> Segment {
   directory = blocks.read_at<Directory>(file, summary.directory_at, summary.directory_checksum)
 
   // Without the directory's checksum, only this tells it from another of the store's segments.

@@ -10,7 +10,8 @@ fn saved(rows: [Row]) -> Summary {
   summary
 }
 
-fn read_rows(summary: Summary) -> List<Row> { Segment.open("segment", summary).rows() }
+fn opened(summary: Summary) -> Segment { Segment.open(io.open("segment"), summary) }
+fn read_rows(summary: Summary) -> List<Row> { opened(summary).rows() }
 
 fn sample() -> List<Row> {
   [
@@ -23,7 +24,7 @@ fn sample() -> List<Row> {
 test "rows read back, together and one at a time" (events: List<(u8, Moment, Kind, Text)>) {
   rows =
     events.map(((console, time, kind, fields)) => Row { console, time, kind: kind.name, fields })
-  segment = Segment.open("segment", saved(rows))
+  segment = opened(saved(rows))
   expect segment.rows() == rows
   for position, row in rows { expect segment.find_rows([100 + position]).values() == [row] }
 }
@@ -39,7 +40,7 @@ test "a row's weight accounts for what it adds to a segment" (row: Row, repeats:
 }
 
 test "an index holds only its own kind" {
-  segment = Segment.open("segment", saved(sample()))
+  segment = opened(saved(sample()))
   expect segment.listings().map(listing => segment.index(listing).ids) == [[100, 102], [101]]
 }
 

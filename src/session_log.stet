@@ -14,14 +14,14 @@ pub type SessionLog {
 }
 
 pub fn open_to_read(store: Store, saved: SavedQuery) -> SessionLog {
-  verified(io.open(store.path(saved.log_file)), saved)
+  verified(store.open_file(saved.log_file), saved)
 }
 
 pub fn open_to_append(store: Store, saved: SavedQuery) -> SessionLog {
   claim before io.File.resize(_, size) { size == saved.log_size }
   claim if succeeds { result.size == saved.log_size and result.appended.is_empty() }
 
-  log = verified(io.open_to_write(store.path(saved.log_file), create: false), saved)
+  log = verified(store.open_file_to_write(saved.log_file), saved)
   log.file.resize(log.size)  // A run that didn't commit may have written more.
   log
 }

@@ -1,9 +1,8 @@
 // A store is a folder with a manifest, and numbered files that the manifest names. A command first
 // writes and syncs what it's adding, where nothing refers to it yet, and then replaces the
 // manifest. So each command takes effect whole or not at all, and there's nothing to repair after a
-// crash.
+// crash. The folder stays open throughout a command, since its name may come to mean another store.
 import bytes { Bytes }
-import file_changes
 import file_trees
 import io
 import ./blocks
@@ -122,41 +121,65 @@ fn Manifest.files(self) -> Set<Size> {
 }
 
 // An open store, which holds its lock.
-pub type Store { folder: Path, lock: io.Lock, pub manifest: Manifest }
+pub type Store { folder: read io.Folder, lock: io.Lock, pub manifest: Manifest }
 
 // Leaves a store that's already there as it is, so that it's safe to run again.
-pub fn create(folder: Path, segment_size: Size) {
-  io.make_folders(folder)
-  _lock = io.lock("{folder}/")
-  if io.exists("{folder}/manifest") { return save_manifest(folder, read_manifest(folder)) }
+pub fn create(folder: io.Folder, segment_size: Size) {
+  _lock = folder.lock()
+  if folder.exists("manifest") { return save_manifest(folder, read_manifest(folder)) }
 
   // A store removes numbered files that it doesn't know, so it mustn't adopt anyone else's.
-  if not io.list_names(folder).all(name => file_trees.is_unfinished(name)) {
+  if not folder.list_names().all(name => file_trees.is_unfinished(name)) {
     fail Refused { reason: "the folder isn't empty, and has no store's manifest" }
   }
 
   save_manifest(folder, Manifest { segment_size })
 }
 
-pub fn open_to_read(folder: Path) -> Store { open(folder, shared: true) }
+pub fn open_to_read(folder: io.Folder) -> Store { open(folder, shared: true) }
 
-pub fn check_exists(folder: Path) {
-  if not io.exists("{folder}/manifest") {
-    fail Refused { reason: "there's no store in that folder; `init` makes one" }
+// Opens the folder of a store that exists.
+pub fn find(path: Path, may_edit: Bool) -> io.Folder {
+  no_store = Refused { reason: "there's no store in that folder; `init` makes one" }
+  folder = {
+    if may_edit { io.Folder.open_to_edit(path) } else { io.Folder.open_to_read(path) }
+  } catch io.Error { reason: :missing | :not_folder, .. } {
+    fail no_store
+  }
+
+  if not folder.exists("manifest") { fail no_store }
+
+  folder
+}
+
+const scratch_prefix = ".scratch-"
+
+// Makes a file that has no name, on the store's disk. It needs no lock.
+pub fn create_scratch(folder: io.Folder) -> io.File {
+  name = "{scratch_prefix}{Random.below(1 << 62)}"
+  file = folder.create_new(name, replacing: none, mode: 0o600)
+  folder.remove(name, durable: false)
+  file
+}
+
+// A command that's killed in `create_scratch` leaves an empty file. A live one doesn't need the
+// name.
+fn remove_scratch(folder: io.Folder) {
+  for name in folder.list_names() {
+    if name.starts_with(scratch_prefix) { folder.remove(name, durable: false) }
   }
 }
 
-fn open(folder: Path, shared: Bool) -> Store {
-  check_exists(folder)
-  lock = io.lock("{folder}/", shared: shared)
+fn open(folder: io.Folder, shared: Bool) -> Store {
+  lock = folder.lock(shared: shared)
   Store { folder, lock, manifest: read_manifest(folder) }
 }
 
 // Lets `work` change the store, and commits that unless it fails.
-pub fn change<R: Owned, E>(folder: Path, work: fn(edit Store) -> R fails E) -> R {
+pub fn change<R: Owned, E>(folder: io.Folder, work: fn(edit Store) -> R fails E) -> R {
   var store = open(folder, shared: false)
   store.check_manifest_fits()
-  _ = file_changes.remove_temps(folder)
+  remove_scratch(folder)
 
   first_new = store.manifest.next_file
   store.remove_files(number => number >= first_new)
@@ -174,14 +197,14 @@ pub fn change<R: Owned, E>(folder: Path, work: fn(edit Store) -> R fails E) -> R
   answer
 }
 
-fn read_manifest(folder: Path) -> Manifest {
-  blocks.read_at<Manifest>(io.open("{folder}/manifest"), 0, expected: none)
+fn read_manifest(folder: io.Folder) -> Manifest {
+  blocks.read_at<Manifest>(folder.open("manifest"), 0, expected: none)
 }
 
-fn save_manifest(folder: Path, manifest: Manifest) {
+fn save_manifest(folder: io.Folder, manifest: Manifest) {
   var contents = List<u8>()
   blocks.append(edit contents, manifest)
-  io.save("{folder}/manifest", contents)
+  folder.save("manifest", contents)
 }
 
 // A crash can leave files that the manifest doesn't name, but never loses one that it does. With
@@ -190,17 +213,17 @@ fn Store.check_manifest_fits(self) {
   named = @manifest.files()
   present = @list_files()
   if not named.has_all(present) and named.difference(present).keys().first() is some(missing) {
-    fail io.error(@path(missing), :missing)
+    fail @folder.error(file_name(missing), :missing)
   }
 }
 
 fn Store.list_files(self) -> Set<Size> {
-  Set.of(io.list_names(@folder).filter_map(name => file_number(name)))
+  Set.of(@folder.list_names().filter_map(name => file_number(name)))
 }
 
 fn Store.remove_files(self, is_garbage: fn(Size) -> Bool) {
   for number in @list_files() {
-    if is_garbage(number) { io.remove(@path(number), durable: false) }
+    if is_garbage(number) { @folder.remove(file_name(number), durable: false) }
   }
 }
 
@@ -211,7 +234,11 @@ fn file_number(name: Str) -> Size? {
   if name == file_name(number) { number } else { none }
 }
 
-pub fn Store.path(self, file: Size) -> Path { "{@folder}/{file_name(file)}" }
+pub fn Store.open_file(self, number: Size) -> io.File { @folder.open(file_name(number)) }
+
+pub fn Store.open_file_to_write(self, number: Size) -> io.File {
+  @folder.open_to_write(file_name(number), create: false)
+}
 
 // Writes these events after all the others.
 pub fn Store.add_segment(edit self, rows: [Row]) {
@@ -223,7 +250,7 @@ pub fn Store.add_segment(edit self, rows: [Row]) {
 // Writes the next numbered file durably, and returns its number.
 pub fn Store.add_file(edit self, contents: [u8]) -> Size {
   number = @manifest.next_file
-  file = io.open_to_write(@path(number))
+  file = @folder.open_to_write(file_name(number))
   file.write_at(0, contents)
   file.sync()
 
@@ -232,7 +259,7 @@ pub fn Store.add_file(edit self, contents: [u8]) -> Size {
 }
 
 pub fn Store.segment(self, summary: Summary) -> Segment {
-  Segment.open(@path(summary.file), summary)
+  Segment.open(@open_file(summary.file), summary)
 }
 
 // The ids of the events that pass a test of their id, console and time.
