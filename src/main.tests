@@ -397,6 +397,74 @@ test "a query can be dropped, but not changed" with scenarios {
   })
 }
 
+test "a query is refused if its starts would end their own sessions" with scenarios {
+  events = [
+    (0, "power", `{"state":"on"}`),
+    (1, "post", `{"code":1}`),
+    (2, "post", `{"code":2.0}`),
+    (3, "post", `{"code":"3","ok":true}`),
+    (4, "post", `{"code":3,"ok":true}`),
+    (6, "post", `{"code":3}`),
+    (60, "reboot", ""),
+    (62, "post", `{"code":1}`),
+    (63, "post", `{"code":2}`),
+    (64, "post", `{"code":3,"ok":true}`),
+    (65, "post", `{"code":255}`),
+    (66, "post", `{"code":3}`),
+    (120, "reboot", ""),
+    (121, "post", `{"code":1}`),
+    (122, "post", `{"code":2}`),
+    (123, "post", `{"code":3,"ok":true}`),
+    (128, "post", `{"code":1}`),
+    (129, "post", `{"code":2}`),
+    (132, "post", `{"code":3}`),
+    (133, "post", `{"code":3,"ok":true}`),
+    (134, "post", `{"code":3}`),
+    (140, "power", `{"state":"off"}`),
+  ].map(((second, kind, fields)) => line("rack-1", second, kind, fields))
+  on = `{"kind": "power", "state": "on"}`
+  off = `{"kind": "power", "state": "off"}`
+  source = `
+    {"session": {"start": [START, "reboot"], "end": [END]},
+     "steps": [{"kind": "post", "code": 1}, {"kind": "post", "code": 2},
+               {"kind": "post", "code": 3, "ok": true}, {"kind": "post", "code": 3}],
+     "within": "10s", "disqualify": [{"kind": "post", "code": 255}]}
+    `
+  before = `
+    2 finished sessions, 1 pending
+
+    step                   reached   share  stopped  pending  median  slowest
+    0 (session began)            2  100.0%        0        0       -        -
+    1 post code=1                2  100.0%        0        0  1.000s   2.000s
+    2 post code=2                2  100.0%        0        0  1.000s   1.000s
+    3 post code=3 ok=true        2  100.0%        1        1  1.000s   2.000s
+    4 post code=3                1   50.0%        -        0  2.000s   2.000s
+    `
+  after = `
+    3 finished sessions, 0 pending
+
+    step                   reached   share  stopped  pending  median  slowest
+    0 (session began)            3  100.0%        0        0       -        -
+    1 post code=1                3  100.0%        0        0  2.000s   8.000s
+    2 post code=2                3  100.0%        0        0  1.000s   1.000s
+    3 post code=3 ok=true        3  100.0%        1        0  2.000s   4.000s
+    4 post code=3                2   66.6%        -        0  1.000s   2.000s
+    `
+  with_store(() => {
+    expect howfar("add", events[..18].join("")) == "added 18 events\n"
+    for (start, end, kind) in [(on, off + `, "reboot"`, "reboot"), (`"power"`, off, "power")] {
+      reason = refusal("define boot", source.replace("START", start).replace("END", end))
+      expect reason.contains(kind)
+      expect reason.contains("a start already finishes the session before it")
+    }
+
+    expect howfar("define boot", source.replace("START", on).replace("END", off)) == ""
+    expect howfar("compare boot") == before + "\n"
+    expect howfar("add", events[18..].join("")) == "added 4 events\n"
+    expect howfar("compare boot") == after + "\n"
+  })
+}
+
 test "sessions are printed as JSON Lines" with scenarios {
   with_boots(() => {
     _ = howfar("run boot")
