@@ -1,11 +1,16 @@
 // A bench that gives a store random commands, and checks each answer against the model.
+import bytes
 import json
 import random
 import time
+import server/scenarios { read_file_bytes, write_file }
+import ./blocks
 import ./helpers { howfar, refusal }
 import ./model { Boot, Question, Sample }
 import ./model_choice
 import ./model_report
+import ./query { Query }
+import ./store { Manifest }
 
 // A query in the store, with the model's sessions and the lines that `sessions` printed after its
 // last run.
@@ -146,8 +151,27 @@ fn Bench.unseal(edit self) {
 
 fn Bench.define(edit self, name: Str) {
   question = model.random_question(edit @rng, @tick)
-  _ = howfar("define {name}", question.json())
+  if question.is_refused() {
+    expect refusal("define {name}", question.json()).contains("a start already finishes")
+    define_as_older_release(name, question)
+  } else {
+    _ = howfar("define {name}", question.json())
+  }
+
   @queries[name] = Defined { question }
+}
+
+// Those took any ends, and the queries that they saved have to keep their answers.
+fn define_as_older_release(name: Str, question: Question) {
+  _ = howfar("define {name}", Question { ..question, end: [] }.json())
+  saved = read_file_bytes("db/manifest") else panic("there's a store")
+  var manifest = bytes.try_decode<Manifest>(saved[12..]) else panic("it's sound")
+  manifest.queries[name].query.session.end =
+    Query.parse(Question { ..question, start: [] }.json()).session.end
+
+  var contents = List<u8>()
+  blocks.append(edit contents, manifest)
+  write_file("db/manifest", contents)
 }
 
 fn Bench.drop(edit self, name: Str) {

@@ -96,6 +96,23 @@ pub fn random_question(edit rng: random.Rng, tick: Duration) -> Question {
 fn Want.fits(self, event: Sample) -> Bool { @kind == event.kind and (@n is none or @n == event.n) }
 fn any_fits(wants: [Want], event: Sample) -> Bool { wants.any(want => want.fits(event)) }
 
+// Whether an end matches every event that a start does, or the reverse.
+pub fn Question.is_refused(self) -> Bool {
+  @start.any(start => @end.any(end => {
+    events = [0, 1].map(n => Sample {
+      serial: 0,
+      console: "",
+      time: Moment.epoch(),
+      kind: start.kind,
+      n,
+      tag: none,
+    })
+
+    both = events.count(event => start.fits(event) and end.fits(event))
+    both > 0 and [start, end].any(want => events.count(event => want.fits(event)) == both)
+  }))
+}
+
 // Every valid chain that begins with `chain`, as positions in the session, earliest first.
 fn chains(question: Question, session: [Sample], chain: [Int]) -> List<List<Int>> {
   var found: List<List<Int>> = [chain]

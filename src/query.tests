@@ -43,3 +43,39 @@ test "a pattern compares values, and not their spellings" {
   expect not accepts(`{"kind":"k","n":1}`, `{"n":"1"}`)
   expect not accepts(`{"kind":"k","n":null}`, `{}`)
 }
+
+// A pattern or an event in a small world. Each of its fields is 1, 2 or absent.
+data Shape { kind: Text, x: Int?, y: Int? }
+
+fn shapes() -> List<Shape> {
+  values: List<Int?> = [none, 1, 2]
+  ["power", "reboot"].flat_map(kind => values.flat_map(x => values.map(y => Shape { kind, x, y })))
+}
+
+fn Shape.json(self, fraction: Str) -> Text {
+  var object = json.object().put("kind", @kind)
+  if @x is some(x) { object = object.raw("x", "{x}{fraction}") }
+  if @y is some(y) { object = object.raw("y", "{y}{fraction}") }
+  object.finish()
+}
+
+fn Shape.matches(self, event: Shape) -> Bool {
+  @kind == event.kind and (@x is none or @x == event.x) and (@y is none or @y == event.y)
+}
+
+test "a query is refused just if all of a start's events are an end's, or the reverse" {
+  for start in shapes() {
+    for end in shapes() {
+      starts = shapes().count(event => start.matches(event))
+      ends = shapes().count(event => end.matches(event))
+      both = shapes().count(event => start.matches(event) and end.matches(event))
+      answer =
+        problem(`["on"]`, `["on",` + start.json("") + `],"end":["off",` + end.json(".0") + "]")
+      if both == starts or both == ends {
+        expect answer.contains(start.kind) and answer.contains("a start already finishes")
+      } else {
+        expect answer == "accepted"
+      }
+    }
+  }
+}
