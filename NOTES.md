@@ -56,6 +56,8 @@
 - Any event breaks a silence, even one that no pattern matches. Events between sessions count for
   nothing. A start or an end event may satisfy a step too.
 - An event that disqualifies satisfies no step. A query is refused if that rules out a whole step.
+- A query that `define` now refuses, for a start that's also an end, still runs if it was saved
+  earlier. Defining it again is refused, and leaves the saved one as it is.
 - A console's name is refused if it has half a surrogate pair, such as `\udc80`. In a kind or a
   field's name that becomes U+FFFD, and in a field's value it's kept.
 - A pattern compares JSON values, so 1 equals 1.0 but not "1". It can't name `time` or `console`.

@@ -151,6 +151,13 @@ fn define_query(folder: io.Folder, name: Name, file: Path?) {
     fail store.Refused { reason: "bad query: {e.public_message()}" }
   }
 
+  if query.session.clashing_kind() is some(kind) {
+    fail store.Refused {
+      reason: "bad query: the same {kind} event would both start and end a session, "
+        + "but a start already finishes the session before it",
+    }
+  }
+
   store.change(folder, (edit db) => executor.define(edit db, name, query))
 }
 

@@ -74,6 +74,12 @@ fn read_pattern(node: json.Node) -> Pattern {
   Pattern { kind: read_name(node.at("kind")), fields }
 }
 
+// A kind for which an end matches every event that a start does, or the reverse. Each event that
+// matches both would be a whole session by itself.
+pub fn Boundaries.clashing_kind(self) -> Name? {
+  @start.first_where(start => @end.any(end => start.covers(end) or end.covers(start)))?.kind
+}
+
 // Whether this matches every event that `other` does.
 fn Pattern.covers(self, other: Pattern) -> Bool {
   @kind == other.kind and @fields.all((name, value) => other.fields.get(name) == value)

@@ -69,13 +69,12 @@ test "a query is refused just if all of a start's events are an end's, or the re
       starts = shapes().count(event => start.matches(event))
       ends = shapes().count(event => end.matches(event))
       both = shapes().count(event => start.matches(event) and end.matches(event))
-      answer =
-        problem(`["on"]`, `["on",` + start.json("") + `],"end":["off",` + end.json(".0") + "]")
-      if both == starts or both == ends {
-        expect answer.contains(start.kind) and answer.contains("a start already finishes")
-      } else {
-        expect answer == "accepted"
-      }
+      boundaries = read_boundaries(
+        json.parse(`{"start":["on",` + start.json("") + `],"end":["off",` + end.json(".0") + "]}")
+          .root()
+      )
+      expect boundaries.clashing_kind()
+        == if both == starts or both == ends { start.kind } else { none }
     }
   }
 }
