@@ -103,16 +103,20 @@ fn Filters.choice(self, manifest: Manifest) -> Choice {
   }
 }
 
+fn Command.only_reads(self) -> Bool {
+  self is :sessions(_, _) | :explain(_) | :events(_) | :status | :check
+}
+
 fn open_folder(path: Path, command: Command) -> io.Folder {
-  match command {
-    :init(_) => io.Folder.open_or_create(path)
-    :sessions(_, _) | :explain(_) | :events(_) | :status | :check =>
-      store.find(path, may_edit: false)
-    else => store.find(path, may_edit: true)
-  }
+  if command is :init(_) { return io.Folder.open_or_create(path) }
+
+  store.find(path, may_edit: not command.only_reads())
 }
 
 fn execute(path: Path, command: Command) {
+  // A reader can't keep a writer waiting.
+  claim if command.only_reads() { io.Folder.lock never called }
+
   folder = open_folder(path, command)
   match command {
     :init(options) => store.create(folder, options.segment_size)

@@ -1263,7 +1263,8 @@ fn files_in(folder: Str) -> Map<Text, List<u8>> {
   })
 }
 
-fn write_files(folder: Str, files: Map<Text, List<u8>>) {
+fn replace_files(folder: Str, files: Map<Text, List<u8>>) {
+  for name, _ in files_in(folder) { remove_file("{folder}/{name}") }
   for name, contents in files { write_file("{folder}/{name}", contents) }
 }
 
@@ -1297,10 +1298,8 @@ test "a command works wholly on one store, whenever another takes its name" with
     _ = run_command("twin define boot query")
     stores = [files_in("db"), files_in("twin")]
     expected = stores.map(files => {
-      write_files("alone", files)
-      alone = outcome(run_command(command.replace_first("db", "alone"), input: input), "alone")
-      for name, _ in files_in("alone") { remove_file("alone/{name}") }
-      alone
+      replace_files("alone", files)
+      outcome(run_command(command.replace_first("db", "alone"), input: input), "alone")
     })
 
     for operation in 1..1000 {
@@ -1316,12 +1315,9 @@ test "a command works wholly on one store, whenever another takes its name" with
       on_second = outcome(answer, "db") == expected[1] and files_in("aside") == stores[0]
       expect on_first or on_second
 
-      for folder in ["db", "aside"] {
-        for name, _ in files_in(folder) { remove_file("{folder}/{name}") }
-      }
-
-      write_files("db", stores[0])
-      write_files("twin", stores[1])
+      replace_files("aside", Map())
+      replace_files("db", stores[0])
+      replace_files("twin", stores[1])
     }
 
     panic("no command makes that many file operations")
@@ -1347,5 +1343,77 @@ test "an add whose store is deleted fails, and leaves the next one there alone" 
     adding.close_input()
     expect adding.wait_for_exit(5s) == 2
     expect howfar("events") == ""
+  })
+}
+
+const readers: List<Text> = [
+  "events",
+  "sessions boot",
+  "sessions boot --where 'on.x=(none)'",
+  "explain boot",
+  "status",
+  "check",
+]
+
+// Holds the reader up before this file operation, while others add this batch, and run and replace
+// its query. They mustn't wait, and it has to print the store as it was before them or after.
+// Returns whether it made that many operations.
+fn expect_one_state(reader: Str, operation: Int, batch: Str) -> Bool {
+  write_file("more", batch)
+  write_file("query", boot_query)
+  before = howfar(reader)
+  (printed, writers) = sim.pause_at_file_operation(
+    operation,
+    1m,
+    () => howfar(reader),
+    _ => {
+      for writer in ["add more", "run boot", "drop boot", "define boot query", "run boot"] {
+        expect start_command("db {writer}").wait_for_exit(5s) == 0
+      }
+    },
+  )
+
+  expect printed == before or printed == howfar(reader)
+  writers is not none
+}
+
+fn boots_from(first: Int, count: Int) -> Text {
+  List.filled_by(count, n => line("a", first + n, "on")).join("")
+}
+
+// Adds batches of these sizes to a new store, whose segments hold 16 events, and runs "boot".
+fn with_batches(sizes: [Int], scene: fn()) {
+  with_machine(() => {
+    _ = howfar("init --segment-size 384")
+    _ = howfar("define boot", boot_query)
+    for n, size in sizes { _ = howfar("add", boots_from(sizes[..n].sum(), size)) }
+    _ = howfar("run boot")
+    scene()
+  })
+}
+
+// One more event merges the last three segments.
+test "a reader holds up no writer, and prints one state, wherever it's held up" with scenarios {
+  set_time_limit(300s)
+  reader = each(readers)
+  with_batches([16, 8, 3, 1], () => {
+    files = files_in("db")
+    var operation = 1
+    while expect_one_state(reader, operation, boots_from(100, 1)) {
+      replace_files("db", files)
+      operation += 1
+    }
+  })
+}
+
+type BatchSize = Int where 1 <= it <= 20
+type BatchSizes = List<BatchSize> where it.size <= 6
+
+test "a reader loses no segment to a merge" (sizes: BatchSizes, more: BatchSize) with scenarios {
+  set_time_limit(120s)
+  with_batches(sizes.map(size => size), () => {
+    for operation in 5..40 by 7 {
+      _ = expect_one_state("events", operation, boots_from(100 * operation, more))
+    }
   })
 }

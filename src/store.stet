@@ -177,6 +177,9 @@ fn open(folder: io.Folder, shared: Bool) -> Store {
 
 // Lets `work` change the store, and commits that unless it fails.
 pub fn change<R: Owned, E>(folder: io.Folder, work: fn(edit Store) -> R fails E) -> R {
+  // Other writers are waiting for the lock, so this mustn't wait for its output to be read.
+  claim never uses Stdout
+
   var store = open(folder, shared: false)
   store.check_manifest_fits()
   remove_scratch(folder)
