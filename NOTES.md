@@ -25,6 +25,9 @@
     other console's clock.
 12. A command works wholly on one store, and never changes or deletes another's files. Events that
     `add` acknowledged are in the store that took them, whatever its folder is renamed to.
+13. A command that writes never waits for a reader, or for anyone's output to be read.
+14. Whatever is written meanwhile, a reader prints the store as it was at one moment, and never calls
+    a sound store damaged.
 
 ## Other rules that a user would notice
 - A disqualified attempt keeps the steps that it had reached, so a boot that reaches the kernel and
@@ -82,8 +85,10 @@
 - STORE may be a link, but a store's own files may not be.
 - `init` refuses a folder that holds other files, and leaves an existing store and its segment size
   as they are.
-- Commands that write take turns, and wait for readers. So an `events` or a `sessions` whose output
-  isn't read holds them up.
+- Commands that write take turns, in no set order. `run` and `compare` are among them.
+- A reader doesn't wait for a writer, and shows nothing of a command that hasn't committed yet. The
+  space of a file that it has open isn't freed until it ends.
+- `check` skips the log of a query that's dropped before it gets there.
 - An `add` from a pipe takes its turn when its input ends, and is judged by the clocks as they are
   then, so a seal in the meantime can make it too late. Until then it keeps a copy of its input on
   the store's disk. A line that isn't an event is refused at once.

@@ -8,6 +8,16 @@ const header_size = 12
 
 pub data Damaged { file: Text }
 
+// A file that was opened for one use, or that a reader keeps open throughout.
+pub type Handle = own(io.File) | held(read io.File)
+
+pub fn Handle.file(self) -> read io.File {
+  match self {
+    :own(file) => file
+    :held(file) => file
+  }
+}
+
 type Header { size: Size, checksum: u32 }
 
 // Returns the block's checksum.

@@ -111,6 +111,7 @@ pub fn catch_up(edit store: Store, name: Name) -> ignorable ProofOnly<Run> {
   saved.next_id = end_id
   saved.log_size = log.size
   saved.log_checksum = log.checksum
+  _ = take log  // It borrows from the store.
   store.manifest.queries[name] = saved
   proof_only(run)
 }

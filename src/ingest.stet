@@ -281,7 +281,8 @@ fn Batch.finish(
 }
 
 // Writes a segment, which takes in the last ones if they're not much larger. So many small batches
-// make few files, and each event is rewritten a logarithmic number of times.
+// make few files, and each event is rewritten a logarithmic number of times. Readers count on
+// its limit, in `Manifest.mergeable_files`.
 fn Batch.flush(edit self, edit store: Store) {
   if @rows.is_empty() { return }
 

@@ -191,7 +191,7 @@ fn compare_groups(folder: io.Folder, name: Name, filters: Filters, keys: [GroupK
 }
 
 fn print_sessions(folder: io.Folder, name: Name, filters: Filters) {
-  db = store.open_to_read(folder)
+  db = store.open_to_read(folder, name)
   saved = db.manifest.query(name)
   choice = filters.choice(db.manifest)
   io.with_stdout(print => executor.each_chosen(db, saved, choice, [], (session, _) => {
@@ -209,7 +209,10 @@ fn check_store(folder: io.Folder) {
   db = store.open_to_read(folder)
   for summary in db.manifest.segments { _ = db.segment(summary).rows() }
   for _, saved in db.manifest.queries {
-    executor.each_session(db, saved, _ => {})
+    // There may be too many logs to hold open, and one that's dropped meanwhile no longer matters.
+    executor.each_session(db, saved, _ => {}) catch io.Error(error) {
+      if not (error.reason is :missing and db.has_removed(saved.log_file)) { fail error }
+    }
   }
 
   io.write_stdout("ok\n")

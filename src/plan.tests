@@ -19,7 +19,7 @@ fn sample() -> Segment {
   rows = events.map(((kind, fields)) => Row { console: 0, time: Moment.epoch(), kind, fields })
   (contents, summary) = segment.encode(rows, file: 1, first_id: 10)
   Fs.files["segment"] = contents
-  Segment.open(io.open("segment"), summary)
+  Segment.open(:own(io.open("segment")), summary)
 }
 
 fn signals(segment: Segment, boundaries: Str, from: Size = 0) -> List<Signal> {

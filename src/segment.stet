@@ -5,8 +5,7 @@
 // The directory has the others' checksums, and the manifest has the directory's. Those are none for
 // a segment that the first release wrote.
 import bytes { Bytes }
-import io
-import ./blocks
+import ./blocks { Handle }
 import ./event { Name }
 
 // An event whose console has been replaced by its number.
@@ -88,21 +87,22 @@ pub fn encode(rows: [Row], file: Size, first_id: Size) -> (List<u8>, Summary) {
 }
 
 pub type Segment {
-  file: io.File,
+  handle: Handle,
   directory: Directory,
   pub readonly summary: Summary,
   // In a segment without checksums, an index is known by the id that it begins with.
   first_ids: Map<Name, Size> = Map(),
 }
 
-pub fn Segment.open(take file: io.File, summary: Summary) -> Segment {
+pub fn Segment.open(take handle: Handle, summary: Summary) -> Segment {
+  file = handle.file()
   directory = blocks.read_at<Directory>(file, summary.directory_at, summary.directory_checksum)
 
   // Without the directory's checksum, only this tells it from another of the store's segments.
   count = directory.indexes.sum(listing => listing.count)
   if directory.first_id != summary.first_id or count != summary.count { fail blocks.damaged(file) }
 
-  var segment = Segment { file, directory, summary }
+  var segment = Segment { handle, directory, summary }
   if summary.directory_checksum is none { segment.first_ids = segment.find_first_ids() }
   segment
 }
@@ -112,7 +112,7 @@ fn Segment.find_first_ids(self) -> Map<Name, Size> {
   for position, kind in @read_timeline().kinds {
     // Kinds are listed in the order that they first appear.
     if kind == first_ids.size {
-      listing = @listings().get(kind) else fail blocks.damaged(@file)
+      listing = @listings().get(kind) else fail blocks.damaged(@handle.file())
       first_ids[listing.kind] = @summary.first_id + position
     }
   }
@@ -123,9 +123,9 @@ fn Segment.find_first_ids(self) -> Map<Name, Size> {
 pub fn Segment.listings(self) -> [Listing] { @directory.indexes }
 
 pub fn Segment.index(self, listing: Listing) -> Index {
-  index = blocks.read_at<Index>(@file, listing.at, listing.checksum)
+  index = blocks.read_at<Index>(@handle.file(), listing.at, listing.checksum)
   if listing.checksum is none and index.ids.first() != @first_ids.get(listing.kind) {
-    fail blocks.damaged(@file)
+    fail blocks.damaged(@handle.file())
   }
 
   index
@@ -134,14 +134,14 @@ pub fn Segment.index(self, listing: Listing) -> Index {
 pub fn Segment.timeline(self) -> Timeline {
   timeline = @read_timeline()
   if @directory.timeline_checksum is none and not @agrees_with(timeline) {
-    fail blocks.damaged(@file)
+    fail blocks.damaged(@handle.file())
   }
 
   timeline
 }
 
 fn Segment.read_timeline(self) -> Timeline {
-  blocks.read_at<Timeline>(@file, @directory.timeline_at, @directory.timeline_checksum)
+  blocks.read_at<Timeline>(@handle.file(), @directory.timeline_at, @directory.timeline_checksum)
 }
 
 // Without its checksum, only the indexes can tell a timeline from another segment's.

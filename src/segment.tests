@@ -1,3 +1,4 @@
+import io
 import system { FakeDisk }
 
 with Fs, Disk, FileInfo, FileControl = FakeDisk.new()
@@ -10,7 +11,7 @@ fn saved(rows: [Row]) -> Summary {
   summary
 }
 
-fn opened(summary: Summary) -> Segment { Segment.open(io.open("segment"), summary) }
+fn opened(summary: Summary) -> Segment { Segment.open(:own(io.open("segment")), summary) }
 fn read_rows(summary: Summary) -> List<Row> { opened(summary).rows() }
 
 fn sample() -> List<Row> {

@@ -2,12 +2,12 @@
 // it's in the wrong place, so the manifest keeps a checksum of all the blocks' checksums, in order.
 import crc
 import io
-import ./blocks
+import ./blocks { Handle }
 import ./sessions { Session }
 import ./store { SavedQuery, Store }
 
 pub type SessionLog {
-  file: io.File,
+  handle: Handle,
   pub readonly size: Size,
   pub readonly checksum: u32,
   pub readonly appended: ProofOnly<List<Session>> = proof_only([]),  // since it was opened
@@ -18,17 +18,22 @@ pub fn open_to_read(store: Store, saved: SavedQuery) -> SessionLog {
 }
 
 pub fn open_to_append(store: Store, saved: SavedQuery) -> SessionLog {
+  from store
+
   claim before io.File.resize(_, size) { size == saved.log_size }
   claim if succeeds { result.size == saved.log_size and result.appended.is_empty() }
 
   log = verified(store.open_file_to_write(saved.log_file), saved)
-  log.file.resize(log.size)  // A run that didn't commit may have written more.
+  log.handle.file().resize(log.size)  // A run that didn't commit may have written more.
   log
 }
 
 // This comes first so that no wrong session is ever printed. Given the manifest's checksum, it
 // reads only the blocks' headers.
-fn verified(take file: io.File, saved: SavedQuery) -> SessionLog {
+fn verified(take handle: Handle, saved: SavedQuery) -> SessionLog {
+  from handle
+
+  file = handle.file()
   var size: Size = 0, checksum: u32 = 0
   while size < saved.log_size { checksum = chained(checksum, blocks.skip(file, edit size)) }
 
@@ -36,7 +41,7 @@ fn verified(take file: io.File, saved: SavedQuery) -> SessionLog {
     fail blocks.damaged(file)
   }
 
-  log = SessionLog { file, size, checksum }
+  log = SessionLog { handle, size, checksum }
   if saved.log_checksum is none { log.check_order() }
   log
 }
@@ -47,7 +52,7 @@ fn SessionLog.check_order(self) {
   var latest = Map<Size, Size>()
   @each_session(session => {
     if latest.get(session.console) is some(id) and session.first.id <= id {
-      fail blocks.damaged(@file)
+      fail blocks.damaged(@handle.file())
     }
 
     latest[session.console] = session.first.id
@@ -75,17 +80,17 @@ pub fn SessionLog.append(edit self, sessions: List<Session>) {
 
   var block = List<u8>()
   checksum = blocks.append(edit block, sessions)
-  @file.write_at(@size, block)
+  @handle.file().write_at(@size, block)
   @size += block.size
   @checksum = chained(@checksum, checksum)
   @appended = proof_only(@appended + sessions)
 }
 
-pub fn SessionLog.sync(self) { @file.sync() }
+pub fn SessionLog.sync(self) { @handle.file().sync() }
 
 pub fn SessionLog.each_session<E>(self, handle: fn(Session) fails E) {
   var at: Size = 0
   while at < @size {
-    for session in blocks.read<List<Session>>(@file, edit at) { handle(session) }
+    for session in blocks.read<List<Session>>(@handle.file(), edit at) { handle(session) }
   }
 }

@@ -2,10 +2,13 @@
 // writes and syncs what it's adding, where nothing refers to it yet, and then replaces the
 // manifest. So each command takes effect whole or not at all, and there's nothing to repair after a
 // crash. The folder stays open throughout a command, since its name may come to mean another store.
+//
+// Writers take turns by a lock. Readers take none, since nothing that a manifest names is ever
+// written over. It can only be removed, and a file that's open can still be read after that.
 import bytes { Bytes }
 import file_trees
 import io
-import ./blocks
+import ./blocks { Handle }
 import ./event { Event, Name }
 import ./query { Query }
 import ./segment { Row, Segment, Summary }
@@ -120,8 +123,27 @@ fn Manifest.files(self) -> Set<Size> {
   Set.of(@segments.map(summary => summary.file) + @queries.map((_, saved) => saved.log_file))
 }
 
-// An open store, which holds its lock.
-pub type Store { folder: read io.Folder, lock: io.Lock, pub manifest: Manifest }
+// The files of the last segments, which a later `add` may merge into one of its own. It never makes
+// one that's over the segment size in that way, and each is at least twice the next, so they're
+// few.
+fn Manifest.mergeable_files(self) -> List<Size> {
+  var files = List<Size>(), weight = 0
+  for summary in reverse @segments {
+    weight += summary.weight
+    if weight >= @segment_size { break }
+
+    files.push(summary.file)
+  }
+
+  files
+}
+
+// A store as of one manifest.
+pub type Store {
+  folder: read io.Folder,
+  pub manifest: Manifest,
+  held: Map<Size, io.File> = Map(),  // what a reader has opened before a writer can remove it
+}
 
 // Leaves a store that's already there as it is, so that it's safe to run again.
 pub fn create(folder: io.Folder, segment_size: Size) {
@@ -135,8 +157,6 @@ pub fn create(folder: io.Folder, segment_size: Size) {
 
   save_manifest(folder, Manifest { segment_size })
 }
-
-pub fn open_to_read(folder: io.Folder) -> Store { open(folder, shared: true) }
 
 // Opens the folder of a store that exists.
 pub fn find(path: Path, may_edit: Bool) -> io.Folder {
@@ -170,9 +190,31 @@ fn remove_scratch(folder: io.Folder) {
   }
 }
 
-fn open(folder: io.Folder, shared: Bool) -> Store {
-  lock = folder.lock(shared: shared)
-  Store { folder, lock, manifest: read_manifest(folder) }
+// The store as it is now. Its events, and this query's sessions, can be read whatever is written
+// later.
+pub fn open_to_read(folder: io.Folder, query: Name? = none) -> Store {
+  loop {
+    var store = Store { folder, manifest: read_manifest(folder) }
+    var files = store.manifest.mergeable_files()
+    if query is some(name) { files.push(store.manifest.query(name).log_file) }
+
+    // If a writer got to one first, there's a newer manifest to begin again with.
+    if files.all(number => store.hold(number)) { return store }
+  }
+}
+
+// Returns false if it has been removed. One that's simply lost is reported if it's ever needed.
+fn Store.hold(edit self, number: Size) -> Bool {
+  @held[number] = @folder.open(file_name(number)) catch io.Error { reason: :missing, .. } {
+    return not @has_removed(number)
+  }
+
+  true
+}
+
+// Whether a writer has given this file up since the store was opened.
+pub fn Store.has_removed(self, number: Size) -> Bool {
+  not read_manifest(@folder).files().has(number)
 }
 
 // Lets `work` change the store, and commits that unless it fails.
@@ -180,7 +222,8 @@ pub fn change<R: Owned, E>(folder: io.Folder, work: fn(edit Store) -> R fails E)
   // Other writers are waiting for the lock, so this mustn't wait for its output to be read.
   claim never uses Stdout
 
-  var store = open(folder, shared: false)
+  _lock = folder.lock()
+  var store = Store { folder, manifest: read_manifest(folder) }
   store.check_manifest_fits()
   remove_scratch(folder)
 
@@ -237,10 +280,12 @@ fn file_number(name: Str) -> Size? {
   if name == file_name(number) { number } else { none }
 }
 
-pub fn Store.open_file(self, number: Size) -> io.File { @folder.open(file_name(number)) }
+pub fn Store.open_file(self, number: Size) -> Handle {
+  if @held.get(number) is some(file) { :held(file) } else { :own(@folder.open(file_name(number))) }
+}
 
-pub fn Store.open_file_to_write(self, number: Size) -> io.File {
-  @folder.open_to_write(file_name(number), create: false)
+pub fn Store.open_file_to_write(self, number: Size) -> Handle {
+  :own(@folder.open_to_write(file_name(number), create: false))
 }
 
 // Writes these events after all the others.
