@@ -53,3 +53,22 @@ test "a disqualified attempt keeps its steps, and gets no more" {
   expect track("a@0 b@1 !@2 c@3").obstacle == :disqualified(0, mark(2, 2))
   expect best_ids("a@0 b!@1") == [0]
 }
+
+// Each attempt goes through that many steps, with an event for each, and may then be disqualified.
+test "a tracker's size is in proportion to its events" (attempts: List<(u8, Bool)>) {
+  var tracker = Tracker {}, count = 0
+  for (steps, is_disqualified) in attempts {
+    for step in 0..=Int(steps) {
+      sighting = Sighting {
+        mark: mark(count, 0),
+        steps: [step],
+        disqualifier: if is_disqualified and step == steps { 0 } else { none },
+      }
+
+      tracker.observe(sighting, 10s)
+      count += 1
+    }
+
+    expect bytes.encode(tracker).size <= 64 + 16 * count
+  }
+}
