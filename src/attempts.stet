@@ -1,8 +1,10 @@
-// Finds how far one session got. It sees each event once, and keeps one attempt for each step.
+// Finds how far one session got. It sees each event once, and keeps the attempts that could still
+// matter.
 // attempts_proof.stet says what a valid attempt is, and proves that the furthest one is found.
 part attempts_proof
 
 import bytes { Bytes }
+import ./query { Limit }
 
 // An event's place in the store. Ids rise in the order that events were added, which on one
 // console is also the order of their times.
@@ -24,63 +26,84 @@ pub type Chain = List<Mark> where it.size > 0
 pub type Obstacle = disqualified(pattern: Size, mark: Mark) | late(Mark)
 
 pub type Tracker {
-  // `live[k]` is the attempt with the latest start among those that have satisfied step k and
-  // haven't been disqualified. It has the most time left, so it can do whatever its rivals can.
+  // The attempts that haven't been disqualified, newest first. Each has got further than those
+  // before it, since a later start that draws level has more time left, and can do whatever its
+  // rival can.
   live: List<Chain> = [],
-  // The attempt that got furthest. Of several, it's the one that started last.
-  pub readonly best: List<Mark> = [],
-  // The first obstacle after the end of `best`.
+  // The attempt that was best when an event last disqualified them all, or at an upgrade.
+  stopped: List<Mark> = [],
+  // The first obstacle after the end of the best attempt.
   pub readonly obstacle: Obstacle? = none,
 }
+
+pub Tracker is Bytes {
+  version = 2
+
+  fn upgrade(take old: TrackerV1) -> Tracker { old.upgraded() }
+}
+
+// Earlier releases saved a chain for each step, even if it was just the beginning of the next one.
+type TrackerV1 { live: List<Chain> = [], best: List<Mark> = [], obstacle: Obstacle? = none }
   claim every step, chain in @live { chain.size == step + 1 }
 
-pub Tracker is Bytes
+pub TrackerV1 is Bytes
+
+// Keeps only the longest chain of each start.
+fn TrackerV1.upgraded(take self) -> Tracker {
+  TrackerV1 { live: chains, best, obstacle } = take self
+  var live = chains
+  live.reverse()
+  live.dedup_by(chain => chain[0].id)
+  live.reverse()
+  Tracker { live, stopped: best, obstacle }
+}
 
 pub fn Tracker.new() -> Tracker { Tracker {} }
 
-pub fn Tracker.observe(edit self, sighting: Sighting, limit: Duration) {
+// The attempt that got furthest. Of several, it's the one that started last.
+pub fn Tracker.best(self) -> [Mark] {
+  if @live.last() is some(leader) and leader.size >= @stopped.size { leader } else { @stopped }
+}
+
+pub fn Tracker.observe(edit self, sighting: Sighting, limit: Limit) {
   claim has_observed(old self, self, sighting, limit)
 
+  mark = sighting.mark
   if sighting.disqualifier is some(pattern) {
+    if @live.last() is some(leader) and leader.size >= @stopped.size { @stopped = leader }
     @live.clear()
-    @note(:disqualified(pattern, sighting.mark))
+    @note(:disqualified(pattern, mark))
     return
   }
 
-  // This is forgotten again if the event turns out to be in time.
-  if sighting.steps.has(@best.size) { @note(:late(sighting.mark)) }
+  if sighting.steps.is_empty() { return }
 
-  // Going backward keeps an attempt that this event has just extended from being extended again.
-  for step in reverse 0..@live.size + 1 {
-    invariant has_offered(old self, self, sighting, limit, step)
+  // This is forgotten again if the event takes an attempt as far as the best one, or further.
+  reached = @best().size
+  if sighting.steps.has(reached) { @note(:late(mark)) }
 
-    if sighting.steps.has(step) { @advance(step, sighting.mark, limit) }
+  for at, edit chain in @live {
+    invariant every n, before in old @live {
+      if n < at { has_advanced(before, @live[n], sighting, limit) } else { @live[n] == before }
+    }
+
+    if sighting.steps.has(chain.size) and mark.time - chain[0].time <= limit {
+      chain.push(mark)
+      if chain.size >= reached { @obstacle = none }
+    }
   }
+
+  if sighting.steps.has(0) {
+    @live.insert(0, [mark])
+    if reached <= 1 { @obstacle = none }
+  }
+
+  prove has_offered(old @live, @live, sighting, limit)
+
+  // An attempt that has drawn level with an older one takes its place.
+  @live.dedup_by(chain => chain.size)
 }
 
 fn Tracker.note(edit self, obstacle: Obstacle) {
   if @obstacle is none { @obstacle = obstacle }
-}
-
-// Offers an event that matches this step to the attempt that's waiting for it, or starts a new one.
-fn Tracker.advance(edit self, step: Size, mark: Mark, limit: Duration) {
-  require step <= @live.size
-
-  chain: Chain = if step == 0 { [mark] } else { @live[step - 1] + [mark] }
-  if mark.time - chain[0].time > limit { return }
-
-  if is_better(chain, @best) {
-    @best = chain
-    @obstacle = none
-  }
-
-  if step == @live.size {
-    @live.push(chain)
-  } else if is_better(chain, @live[step]) {
-    @live[step] = chain
-  }
-}
-
-fn is_better(chain: Chain, rival: [Mark]) -> Bool {
-  chain.size > rival.size or (chain.size == rival.size and chain[0].id > rival[0].id)
 }

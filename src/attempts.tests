@@ -1,3 +1,5 @@
+import random
+
 fn mark(id: Size, second: Int) -> Mark { Mark { id, time: Moment.from_seconds(second) } }
 
 // Follows events such as "a@0 !@1 ab@5". The letters are the steps that an event matches, "!"
@@ -18,7 +20,7 @@ fn track(script: Str) -> Tracker {
   tracker
 }
 
-fn best_ids(script: Str) -> List<Size> { track(script).best.map(each_mark => each_mark.id) }
+fn best_ids(script: Str) -> List<Size> { track(script).best().map(each_mark => each_mark.id) }
 
 test "steps count only in order" {
   expect best_ids("") == []
@@ -70,5 +72,59 @@ test "a tracker's size is in proportion to its events" (attempts: List<(u8, Bool
     }
 
     expect bytes.encode(tracker).size <= 64 + 16 * count
+  }
+}
+
+// How earlier releases followed a session, which took space for the square of its steps.
+fn TrackerV1.observe(edit self, sighting: Sighting, limit: Duration) {
+  if sighting.disqualifier is some(pattern) {
+    @live.clear()
+    @obstacle = @obstacle else :disqualified(pattern, sighting.mark)
+    return
+  }
+
+  if sighting.steps.has(@best.size) { @obstacle = @obstacle else :late(sighting.mark) }
+
+  for step in reverse 0..@live.size + 1 {
+    chain: Chain = if step == 0 { [sighting.mark] } else { @live[step - 1] + [sighting.mark] }
+    if not sighting.steps.has(step) or sighting.mark.time - chain[0].time > limit { continue }
+
+    if is_better(chain, @best) {
+      @best = chain
+      @obstacle = none
+    }
+
+    if step == @live.size {
+      @live.push(chain)
+    } else if is_better(chain, @live[step]) {
+      @live[step] = chain
+    }
+  }
+}
+
+fn is_better(chain: Chain, rival: [Mark]) -> Bool {
+  chain.size > rival.size or (chain.size == rival.size and chain[0].id > rival[0].id)
+}
+
+test "a session gives an earlier release's answers, wherever it's taken over" (seed: u64) {
+  var rng = random.new(seed), earlier = TrackerV1 {}, tracker = Tracker {}, second = 0
+  step_count = 1 + rng.below(12)
+  rarity = 1 + rng.below(5)
+  limit = 1s * rng.below(30)
+  for id in 0..200 {
+    second += rng.below(2)
+    sighting = Sighting {
+      mark: mark(id, second),
+      steps: List.filled_by(step_count, step => Size(step)).filter(_ => rng.below(rarity) == 0),
+      disqualifier: if rng.below(40) == 0 { 0 } else { none },
+    }
+
+    earlier.observe(sighting, limit)
+    tracker.observe(sighting, limit)
+    expect tracker.best() == earlier.best and tracker.obstacle == earlier.obstacle
+
+    upgraded = earlier.upgraded()
+    expect upgraded.live == tracker.live
+    if rng.below(30) == 0 { tracker = upgraded }
   }
 }

@@ -3,7 +3,7 @@
 part of attempts
 
 // The chain that a session with these events counts for.
-pub spec fn is_furthest(best: [Mark], session: [Sighting], limit: Duration) -> Bool {
+pub spec fn is_furthest(best: [Mark], session: [Sighting], limit: Limit) -> Bool {
   opaque
 
   // A step is credited only for a real chain of events.
@@ -22,7 +22,7 @@ pub spec fn is_furthest(best: [Mark], session: [Sighting], limit: Duration) -> B
 
 // The events came in order, what the tracker holds is real, and nothing that it has dropped could
 // matter. Other modules need only the three lemmas below.
-pub spec fn has_followed(tracker: Tracker, session: [Sighting], limit: Duration) -> Bool {
+pub spec fn has_followed(tracker: Tracker, session: [Sighting], limit: Limit) -> Bool {
   opaque
 
   is_in_order(session)
@@ -30,14 +30,14 @@ pub spec fn has_followed(tracker: Tracker, session: [Sighting], limit: Duration)
     and is_complete(tracker, session, limit)
 }
 
-pub proof fn follows_nothing(limit: Duration) { claim has_followed(Tracker.new(), [], limit) }
+pub proof fn follows_nothing(limit: Limit) { claim has_followed(Tracker.new(), [], limit) }
 
 pub proof fn follows_next(
   before: Tracker,
   after: Tracker,
   session: [Sighting],
   next: Sighting,
-  limit: Duration,
+  limit: Limit,
 ) {
   require has_followed(before, session, limit), has_observed(before, after, next, limit)
   require session.is_empty() or next.mark.is_after(session[session.size - 1].mark)
@@ -47,9 +47,9 @@ pub proof fn follows_next(
   stays_complete(before, after, session, next, limit)
 }
 
-pub proof fn best_is_furthest(tracker: Tracker, session: [Sighting], limit: Duration) {
+pub proof fn best_is_furthest(tracker: Tracker, session: [Sighting], limit: Limit) {
   require has_followed(tracker, session, limit)
-  claim is_in_order(session), is_furthest(tracker.best, session, limit)
+  claim is_in_order(session), is_furthest(tracker.best(), session, limit)
 }
 
 // Ids rise, and time never goes back.
@@ -63,7 +63,7 @@ pub spec fn is_in_order(session: [Sighting]) -> Bool {
 
 // The chain has an event for each of the first steps, in order and within the limit, and nothing
 // disqualifies it from its first event to its last.
-pub spec fn is_attempt(chain: [Mark], session: [Sighting], limit: Duration) -> Bool {
+pub spec fn is_attempt(chain: [Mark], session: [Sighting], limit: Limit) -> Bool {
   chain.size > 0
     and (every step in 0..chain.size { satisfies(chain[step], step, session) })
     and (every j in 0..chain.size {
@@ -82,28 +82,41 @@ pub spec fn satisfies(mark: Mark, step: Int, session: [Sighting]) -> Bool {
 }
 
 // The attempt hasn't been disqualified since its last event either, so it may go on.
-spec fn is_live(chain: [Mark], session: [Sighting], limit: Duration) -> Bool {
+spec fn is_live(chain: [Mark], session: [Sighting], limit: Limit) -> Bool {
   is_attempt(chain, session, limit) and every sighting in session {
     if sighting.disqualifier is not none { sighting.mark.id < chain[0].id }
   }
 }
 
 // Every chain that the tracker holds is real.
-spec fn is_sound(tracker: Tracker, session: [Sighting], limit: Duration) -> Bool {
-  (tracker.best.is_empty() or is_attempt(tracker.best, session, limit))
-    and every chain in tracker.live { is_live(chain, session, limit) }
+spec fn is_sound(tracker: Tracker, session: [Sighting], limit: Limit) -> Bool {
+  (tracker.stopped.is_empty() or is_attempt(tracker.stopped, session, limit))
+    and (every chain in tracker.live { is_live(chain, session, limit) })
+    and is_ranked(tracker.live, 1)
+}
+
+// Each started before those ahead of it in the list, and has at least `lead` more steps.
+spec fn is_ranked(chains: [Chain], lead: Int) -> Bool {
+  every j in 0..chains.size {
+    every i in 0..j {
+      chains[i][0].id > chains[j][0].id and chains[i].size + lead <= chains[j].size
+    }
+  }
 }
 
 // The tracker has dropped no attempt that could matter.
-spec fn is_complete(tracker: Tracker, session: [Sighting], limit: Duration) -> Bool {
+spec fn is_complete(tracker: Tracker, session: [Sighting], limit: Limit) -> Bool {
   every chain: List<Mark> { covers(tracker, chain, session, limit) }
 }
 
-spec fn covers(tracker: Tracker, chain: [Mark], session: [Sighting], limit: Duration) -> Bool {
-  (if is_attempt(chain, session, limit) { chain.size <= tracker.best.size })
-    and if is_live(chain, session, limit) {
-      chain.size <= tracker.live.size and chain[0].id <= tracker.live[chain.size - 1][0].id
-    }
+spec fn covers(tracker: Tracker, chain: [Mark], session: [Sighting], limit: Limit) -> Bool {
+  (if is_attempt(chain, session, limit) { chain.size <= tracker.best().size })
+    and if is_live(chain, session, limit) { has_rival(tracker.live, chain.size, chain[0].id) }
+}
+
+// One of them has at least this many steps, and started no earlier than this event.
+spec fn has_rival(chains: [Chain], steps: Int, start: Int) -> Bool {
+  any rival in chains { rival.size >= steps and rival[0].id >= start }
 }
 
 spec fn comes_next(next: Sighting, session: [Sighting]) -> Bool {
@@ -117,65 +130,79 @@ spec fn comes_next(next: Sighting, session: [Sighting]) -> Bool {
     }
 }
 
-// The chain that this event would make at this step.
-spec fn extended(tracker: Tracker, step: Int, mark: Mark) -> [Mark] {
-  if 0 < step <= tracker.live.size { tracker.live[step - 1] + [mark] } else { [mark] }
-}
-
-spec fn can_extend(tracker: Tracker, step: Int, next: Sighting, limit: Duration) -> Bool {
-  0 <= step <= tracker.live.size
-    and next.steps.has(step)
-    and next.mark.time - extended(tracker, step, next.mark)[0].time <= limit
-}
-
-// The event has been offered to each step from `first` on, and to no other.
-spec fn has_offered(
-  before: Tracker,
-  after: Tracker,
-  next: Sighting,
-  limit: Duration,
-  first: Int,
-) -> Bool {
-  after.live.size >= before.live.size
-    and after.best.size >= before.best.size
-    and (after.best == before.best or is_extension(after.best, before, next, limit))
-    and (every step in 0..before.live.size { after.live[step][0].id >= before.live[step][0].id })
-    and (every step in 0..after.live.size {
-      (step < before.live.size and after.live[step] == before.live[step])
-        or (step >= first and is_extension(after.live[step], before, next, limit))
-    })
-    and every step in first..before.live.size + 1 {
-      if can_extend(before, step, next, limit) {
-        step < after.best.size
-          and step < after.live.size
-          and after.live[step][0].id >= extended(before, step, next.mark)[0].id
-      }
-    }
-}
-
-spec fn is_extension(chain: [Mark], tracker: Tracker, next: Sighting, limit: Duration) -> Bool {
-  can_extend(tracker, chain.size - 1, next, limit)
-    and chain == extended(tracker, chain.size - 1, next.mark)
-}
-
-pub spec fn has_observed(before: Tracker, after: Tracker, next: Sighting, limit: Duration) -> Bool {
-  if next.disqualifier is none {
-    has_offered(before, after, next, limit, 0)
+// `after` is the chain once it has been offered the event.
+spec fn has_advanced(before: Chain, after: Chain, next: Sighting, limit: Limit) -> Bool {
+  if next.steps.has(before.size) and next.mark.time - before[0].time <= limit {
+    after == before + [next.mark]
   } else {
-    after.live.is_empty() and after.best == before.best
+    after == before
   }
 }
 
-proof fn extension_is_live(
-  chain: [Mark],
-  tracker: Tracker,
+// The event has been offered to each attempt, and has begun one if it matches the first step.
+spec fn has_offered(before: [Chain], after: [Chain], next: Sighting, limit: Limit) -> Bool {
+  begun = if next.steps.has(0) { 1 } else { 0 }
+  after.size == begun + before.size
+    and (begun == 0 or after[0] == [next.mark])
+    and every at in begun..after.size { has_advanced(before[at - begun], after[at], next, limit) }
+}
+
+spec fn without_overtaken(chains: [Chain]) -> [Chain] { chains.deduped_by(chain => chain.size) }
+
+pub spec fn has_observed(before: Tracker, after: Tracker, next: Sighting, limit: Limit) -> Bool {
+  opaque
+
+  if next.disqualifier is not none {
+    after.live.is_empty() and after.stopped == before.best()
+  } else if next.steps.is_empty() {
+    after.live == before.live and after.stopped == before.stopped
+  } else {
+    after.stopped == before.stopped and any offered: List<Chain> {
+      has_offered(before.live, offered, next, limit) and after.live == without_overtaken(offered)
+    }
+  }
+}
+
+// Of attempts that are level, the one that's kept started last.
+proof fn overtaken_can_go(chains: [Chain]) {
+  require is_ranked(chains, 0)
+  claim is_ranked(without_overtaken(chains), 1)
+  claim every kept in without_overtaken(chains) { chains.has(kept) }
+  claim every chain in chains {
+    any kept in without_overtaken(chains) { kept.size == chain.size and kept[0].id >= chain[0].id }
+  }
+
+  if chains.size > 0 { overtaken_can_go(chains[..chains.size - 1]) }
+}
+
+proof fn advanced_is_live(
+  before: Chain,
+  after: Chain,
   session: [Sighting],
   next: Sighting,
-  limit: Duration,
+  limit: Limit,
 ) {
-  require comes_next(next, session), is_sound(tracker, session, limit), next.disqualifier is none
-  require is_extension(chain, tracker, next, limit)
-  claim is_live(chain, session + [next], limit)
+  require comes_next(next, session), next.disqualifier is none
+  require is_live(before, session, limit), has_advanced(before, after, next, limit)
+  claim is_live(after, session + [next], limit)
+}
+
+proof fn offered_are_sound(
+  before: Tracker,
+  offered: [Chain],
+  session: [Sighting],
+  next: Sighting,
+  limit: Limit,
+) {
+  require comes_next(next, session), is_sound(before, session, limit), next.disqualifier is none
+  require has_offered(before.live, offered, next, limit)
+  claim is_ranked(offered, 0)
+  claim every chain in offered { is_live(chain, session + [next], limit) }
+
+  begun = offered.size - before.live.size
+  prove every at in begun..offered.size { is_live(offered[at], session + [next], limit) } by {
+    advanced_is_live(before.live[at - begun], offered[at], session, next, limit)
+  }
 }
 
 proof fn stays_sound(
@@ -183,13 +210,59 @@ proof fn stays_sound(
   after: Tracker,
   session: [Sighting],
   next: Sighting,
-  limit: Duration,
+  limit: Limit,
 ) {
   require comes_next(next, session), is_sound(before, session, limit)
   require has_observed(before, after, next, limit)
   claim is_sound(after, session + [next], limit)
 
-  if after.best != before.best { extension_is_live(after.best, before, session, next, limit) }
+  prove every offered: List<Chain> {
+    if next.disqualifier is none
+        and has_offered(before.live, offered, next, limit)
+        and after.live == without_overtaken(offered) {
+      is_ranked(after.live, 1)
+        and every chain in after.live { is_live(chain, session + [next], limit) }
+    }
+  } by {
+    offered_are_sound(before, offered, session, next, limit)
+    overtaken_can_go(offered)
+  }
+}
+
+// If the new event ends this chain, the tracker kept a rival for the rest of it, which started no
+// earlier. That one is further on already, or else is in time for the event if this one is.
+proof fn offered_has_rival(
+  chain: List<Mark>,
+  before: Tracker,
+  offered: [Chain],
+  session: [Sighting],
+  next: Sighting,
+  limit: Limit,
+) {
+  require comes_next(next, session),
+    is_sound(before, session, limit),
+    is_complete(before, session, limit)
+  require has_offered(before.live, offered, next, limit), is_live(chain, session + [next], limit)
+  claim has_rival(offered, chain.size, chain[0].id)
+
+  last = chain.size - 1
+  begun = offered.size - before.live.size
+  if chain[last] != next.mark {
+    prove is_live(chain, session, limit)
+    prove covers(before, chain, session, limit)
+    prove every at, rival in before.live {
+      offered[at + begun].size >= rival.size and offered[at + begun][0] == rival[0]
+    }
+  } else if last > 0 {
+    prove is_live(chain[..last], session, limit)
+    prove covers(before, chain[..last], session, limit)
+    prove next.steps.has(last)
+    prove every at, rival in before.live {
+      if rival.size >= last and rival[0].id >= chain[0].id {
+        offered[at + begun].size > last and offered[at + begun][0] == rival[0]
+      }
+    }
+  }
 }
 
 proof fn stays_covered(
@@ -198,19 +271,45 @@ proof fn stays_covered(
   after: Tracker,
   session: [Sighting],
   next: Sighting,
-  limit: Duration,
+  limit: Limit,
 ) {
   require comes_next(next, session),
     is_sound(before, session, limit),
     is_complete(before, session, limit)
-  require has_observed(before, after, next, limit)
+  require has_observed(before, after, next, limit), is_ranked(after.live, 1)
   claim covers(after, chain, session + [next], limit)
 
-  // If the new event ends this chain, the tracker kept an attempt for the step before that started
-  // no earlier. That one is in time if this one is.
-  last = chain.size - 1
-  if is_attempt(chain, session + [next], limit) and last > 0 and chain[last] == next.mark {
-    prove covers(before, chain[..last], session, limit)
+  prove covers(before, chain, session, limit)
+
+  if is_attempt(chain, session + [next], limit) and chain[chain.size - 1] != next.mark {
+    prove is_attempt(chain, session, limit)
+  }
+
+  prove every offered: List<Chain> {
+    if next.disqualifier is none
+        and has_offered(before.live, offered, next, limit)
+        and after.live == without_overtaken(offered) {
+      after.best().size >= before.best().size or after.stopped != before.stopped
+    }
+  } by {
+    offered_are_sound(before, offered, session, next, limit)
+    overtaken_can_go(offered)
+    if before.live.size > 0 {
+      prove offered[offered.size - 1].size >= before.live[before.live.size - 1].size
+    }
+  }
+
+  prove every offered: List<Chain> {
+    if next.disqualifier is none
+        and has_offered(before.live, offered, next, limit)
+        and after.live == without_overtaken(offered)
+        and is_live(chain, session + [next], limit) {
+      has_rival(after.live, chain.size, chain[0].id)
+    }
+  } by {
+    offered_are_sound(before, offered, session, next, limit)
+    overtaken_can_go(offered)
+    offered_has_rival(chain, before, offered, session, next, limit)
   }
 }
 
@@ -219,12 +318,12 @@ proof fn stays_complete(
   after: Tracker,
   session: [Sighting],
   next: Sighting,
-  limit: Duration,
+  limit: Limit,
 ) {
   require comes_next(next, session),
     is_sound(before, session, limit),
     is_complete(before, session, limit)
-  require has_observed(before, after, next, limit)
+  require has_observed(before, after, next, limit), is_ranked(after.live, 1)
   claim is_complete(after, session + [next], limit)
 
   prove every chain: List<Mark> { covers(after, chain, session + [next], limit) } by {

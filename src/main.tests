@@ -891,6 +891,34 @@ test "a batch isn't stored twice after an older release's seal is taken back" wi
   })
 }
 
+// The last release that saved a chain for each step added these events, and ran "boot". That has
+// the steps p, q, r and s within 10s, and `reboot` is both a start and an end.
+//   a: on@0 p@1 q@2 r@3 p@8 q@9 p@10
+//   b: on@0 p@1 q@2 r@3 panic@4 p@5
+//   c: on@0 p@1 q@2 reboot@3 p@4 q@5 r@6 s@7
+const pending_store = embed "golden/pending_store/"
+
+test "an older release's competing attempts carry on, in a query that's now refused"
+    with scenarios {
+  with_machine(() => {
+    for (name, contents) in pending_store { write_file("db/{name}", contents) }
+    _ = howfar("add", lines("a", "r@12 s@13 off@14") + lines("b", "q@6 off@7"))
+    _ = howfar("add", lines("c", "reboot@8 p@9"))
+    _ = howfar("run boot")
+    records = howfar("sessions boot").lines().map(text => json.decode<export.Record>(text))
+    expect records.map(
+      record => "{record.console} {record.steps.map(step => step.seconds())} {record.outcome}"
+    )
+      == [
+        "c [1, 2] restarted",
+        "c [] ended",
+        "a [8, 9, 12, 13] complete",
+        "b [1, 2, 3] disqualified",
+        "c [] ended",
+      ]
+  })
+}
+
 const reading_commands: List<Text> = [
   "check",
   "events",

@@ -152,5 +152,5 @@ pub fn Splitter.pending(self) -> List<Session> {
 }
 
 fn OpenSession.summary(self, console: Size, ending: Ending?) -> Session {
-  Session { console, first: @first, chain: @tracker.best, obstacle: @tracker.obstacle, ending }
+  Session { console, first: @first, chain: @tracker.best(), obstacle: @tracker.obstacle, ending }
 }

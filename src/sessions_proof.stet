@@ -99,7 +99,7 @@ proof fn finished_stay(
 spec fn summarizes(session: Session, open: OpenSession, console: Size, ending: Ending?) -> Bool {
   session.console == console
     and session.first == open.first
-    and session.chain == open.tracker.best
+    and session.chain == open.tracker.best()
     and session.ending == ending
 }
 
