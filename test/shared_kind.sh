@@ -35,3 +35,20 @@ new_store 20 199 '"code":&'
 expect_quick 'Reached every step: 9,500 sessions' << END
 {"session": {"start": ["on"], "idle": "5m"}, "within": "10m", "steps": [$(patterns 1 60 '"code":&')]}
 END
+
+# An event mustn't cost more for the patterns that it doesn't match, whichever part of the query they
+# are in, and however they differ.
+for fields in '"code":&' '"phase":"dxe","code":&' '"code":"&","ok":true' '"seen&":true'; do
+  new_store 5 99 "$fields"
+  expect_quick 'Reached every step: 2,000 sessions' << END
+{"session": {"start": ["on", $(patterns 100 20099 "$fields")]}, "within": "10m",
+ "steps": [$(patterns 1 99 "$fields")]}
+END
+  expect_quick 'Reached every step: 2,000 sessions' << END
+{"session": {"start": ["on"], "end": [$(patterns 100 20099 "$fields")]}, "within": "10m",
+ "steps": [$(patterns 1 99 "$fields")], "disqualify": [$(patterns 100 20099 "$fields")]}
+END
+  expect_quick '2,000 finished sessions, 500 pending' << END
+{"session": {"start": ["on"]}, "within": "10m", "steps": [$(patterns 1 20000 "$fields")]}
+END
+done
