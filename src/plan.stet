@@ -1,7 +1,7 @@
 // Decides which indexes a query needs, and merges those into one stream in the order of ids.
-import json
 import ./attempts { Mark, Sighting }
-import ./event { Name, parse_stored }
+import ./event { Name }
+import ./matcher { Matcher }
 import ./query { Pattern, Query }
 import ./segment { Index, Segment, Timeline }
 import ./sessions { Signal }
@@ -9,8 +9,18 @@ import ./sessions { Signal }
 type Role = start | end | step(Size) | disqualifier(Size)
 type Rule { pattern: Pattern, role: Role }
 
+// One kind's rules. Each role is at the position of its pattern in the matcher.
+type Rules { matcher: Matcher, roles: List<Role> }
+
+fn Rules.new(rules: [Rule]) -> Rules {
+  Rules {
+    matcher: Matcher.new(rules.map(rule => rule.pattern)),
+    roles: rules.map(rule => rule.role),
+  }
+}
+
 pub type Plan {
-  rules_by_kind: Map<Name, List<Rule>>,
+  rules_by_kind: Map<Name, Rules>,
   // Whether events that match no pattern matter too: they can break a silence or open a session.
   pub readonly needs_timeline: Bool,
 }
@@ -22,8 +32,13 @@ pub fn Plan.new(query: Query) -> Plan {
   for at, pattern in query.steps { rules.push(Rule { pattern, role: :step(at) }) }
   for at, pattern in query.disqualify { rules.push(Rule { pattern, role: :disqualifier(at) }) }
 
+  var rules_by_kind = Map<Name, Rules>()
+  for kind, own in rules.group_by(rule => rule.pattern.kind) {
+    rules_by_kind[kind] = Rules.new(own)
+  }
+
   Plan {
-    rules_by_kind: rules.group_by(rule => rule.pattern.kind),
+    rules_by_kind,
     needs_timeline: query.session.idle is not none or query.session.start.is_empty(),
   }
 }
@@ -31,7 +46,7 @@ pub fn Plan.new(query: Query) -> Plan {
 pub fn Plan.kinds(self) -> List<Name> { @rules_by_kind.keys() }
 
 // One index that's being merged.
-type Source { index: Index, rules: List<Rule> }
+type Source { index: Index, rules: read Rules }
 
 // The next event of a source, which is at position `at` in its index.
 type Head { id: Size, source: Size, at: Size }
@@ -76,25 +91,14 @@ pub fn Plan.scan(self, segment: Segment, from: Size, handle: fn(Signal)) {
 fn Source.signal(self, at: Size) -> Signal {
   mark = Mark { id: @index.ids[at], time: @index.times[at] }
   var signal = Signal { console: @index.consoles[at], sighting: Sighting { mark } }
+  @rules.matcher.each_match(@index.fields[at], position => match @rules.roles[position] {
+    :start => signal.is_start = true
+    :end => signal.is_end = true
+    :step(step) => signal.sighting.steps.push(step)
+    :disqualifier(pattern) =>
+      signal.sighting.disqualifier = min(signal.sighting.disqualifier else pattern, pattern)
+  })
 
-  // Fields are parsed only if a pattern asks about them.
-  needs_fields =
-    not @index.fields[at].is_empty() and @rules.any(rule => not rule.pattern.fields.is_empty())
-  fields: json.Doc? = if needs_fields { parse_stored(@index.fields[at]) } else { none }
-
-  for rule in @rules {
-    is_match = rule.pattern.fields.is_empty()
-      or (fields is some(document) and rule.pattern.accepts(document.root()))
-    if not is_match { continue }
-
-    match rule.role {
-      :start => signal.is_start = true
-      :end => signal.is_end = true
-      :step(step) => signal.sighting.steps.push(step)
-      :disqualifier(pattern) =>
-        signal.sighting.disqualifier = signal.sighting.disqualifier else pattern
-    }
-  }
-
+  signal.sighting.steps.sort()
   signal
 }

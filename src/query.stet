@@ -85,11 +85,6 @@ fn Pattern.covers(self, other: Pattern) -> Bool {
   @kind == other.kind and @fields.all((name, value) => other.fields.get(name) == value)
 }
 
-// Whether an event of this pattern's kind matches, given the object that holds its fields.
-pub fn Pattern.accepts(self, fields: json.Node) -> Bool {
-  @fields.all((name, wanted) => field_value(fields, name) == wanted)
-}
-
 // One of an event's fields as normalized JSON, in which equal values have the same text.
 pub fn field_value(fields: json.Node, name: Str) -> Text? {
   found = try fields.get(name)

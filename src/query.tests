@@ -6,10 +6,6 @@ fn problem(before: Str, after: Str) -> Text {
   "accepted"
 }
 
-fn accepts(pattern: Str, fields: Str) -> Bool {
-  read_pattern(json.parse(pattern).root()).accepts(json.parse(fields).root())
-}
-
 test "every part of a query is read" {
   source = `
     {"session": {"start": ["on"], "end": ["off"], "idle": "5m"}, // a comment
@@ -34,14 +30,6 @@ test "a mistake in a query is named" {
   expect problem(`"a"`, `{"name":"a"}`).contains("steps[0].kind")
   expect problem(`"a"`, `{"kind":"a","console":"c"}`).contains("can't be used")
   expect problem(`["a"]`, `["b",{"kind":"a","n":1}],"disqualify":["a"]`).contains("steps[1]")
-}
-
-test "a pattern compares values, and not their spellings" {
-  expect accepts(`"k"`, `{"n":1}`)
-  expect accepts(`{"kind":"k","n":1,"s":"\u0041"}`, `{"s":"A","other":2,"n":1.0}`)
-  expect not accepts(`{"kind":"k","n":1,"s":"A"}`, `{"s":"B","n":1}`)
-  expect not accepts(`{"kind":"k","n":1}`, `{"n":"1"}`)
-  expect not accepts(`{"kind":"k","n":null}`, `{}`)
 }
 
 // A pattern or an event in a small world. Each of its fields is 1, 2 or absent.
