@@ -52,10 +52,18 @@ pub fn add(edit store: Store, take input: io.Reader, now: Moment) -> Added {
   }
 
   claim if succeeds and result is :events(_) { Batch.finish returned _ }
+
+  // "Already stored" changes nothing, and takes a receipt for this batch's digest. The one
+  // exception is a batch whose receipts may have been erased.
   claim if succeeds and result is :repeated {
-    identical(store.manifest, old store.manifest) and any console in store.manifest.consoles {
-      not console.receipts.is_empty() or console.receipts_from > 0
-    }
+    consoles = old store.manifest.consoles
+    identical(store.manifest, old store.manifest)
+      and ((any digest_of(_) returned digest {
+        any console in consoles { console.has_receipt(digest) }
+      })
+        or any Batch.finish(batch, _, _, _) returned _ {
+          may_lack_receipts(batch.accepted, consoles)
+        })
   }
 
   before = copy store.manifest
@@ -81,7 +89,7 @@ pub fn add(edit store: Store, take input: io.Reader, now: Moment) -> Added {
     too_late = batch.push(edit store, event).map(reason => refusal(line_number, reason))
   })
 
-  digest = hash.digest()
+  digest = digest_of(hash)
   if before.consoles.any(console => console.has_receipt(digest)) {
     store.manifest = before
     return :repeated
@@ -98,12 +106,26 @@ pub fn add(edit store: Store, take input: io.Reader, now: Moment) -> Added {
   :events(store.manifest.event_count() - before.event_count())
 }
 
+// A claim can name this, but not the library's method.
+fn digest_of(hash: sha256.Sha256) -> [u8; 32] { hash.digest() }
+
+// Each row is at the last time of a console that was unsealed from an older release's seal.
+spec fn may_lack_receipts(rows: [Row], consoles: [ConsoleState]) -> Bool {
+  not rows.is_empty() and every row in rows {
+    consoles.get(row.console) is some(console)
+      and console.receipts_from > 0
+      and not console.are_receipts_sealed
+      and row.time == console.clock
+  }
+}
+
 // Whether the batch that the store has gained since `before` could be one whose receipts were
 // erased. Its digest can't be worked out again, so this looks for the same events in a row.
 fn repeats_without_receipt(store: Store, before: Manifest, consoles: Set<Size>) -> Bool {
   is_in_doubt = consoles.all(
     number => before.consoles.get(number) is some(console)
       and console.receipts_from > 0
+      and not console.are_receipts_sealed
       and console.clock == store.manifest.consoles[number].clock
   )
   if consoles.is_empty() or not is_in_doubt { return false }
@@ -165,7 +187,8 @@ pub fn unseal(edit store: Store, console_names: [Text]) {
 
   claim if fails { identical(store.manifest, old store.manifest) }
 
-  // It leaves the other consoles alone, moves no clock forward, and forgets no batch.
+  // It leaves the other consoles alone, moves no clock forward, and forgets no batch. It puts
+  // batches in doubt only where the receipts are gone already.
   claim store.manifest.consoles.size == (old store.manifest.consoles).size
   claim every n, before in old store.manifest.consoles {
     after = store.manifest.consoles[n]
@@ -173,6 +196,7 @@ pub fn unseal(edit store: Store, console_names: [Text]) {
       after.name == before.name
         and after.clock <= before.clock
         and after.receipts == before.receipts
+        and (after.receipts_from == before.receipts_from or before.receipts.is_empty())
     } else {
       after == before
     }
@@ -202,6 +226,8 @@ type Batch {
   weight: Size = 0,
   accepted: ProofOnly<List<Row>> = proof_only([]),  // all its rows, even those that it has written
 }
+  claim every row in @accepted { @consoles.has(row.console) }
+  claim @consoles.is_empty() == @accepted.is_empty()
 
 // Each console's rows are in time order. None is before its clock as that was before the batch, or
 // after its clock as it is now, and no clock has gone back. So the order holds across batches too.

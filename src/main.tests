@@ -891,6 +891,16 @@ test "a batch isn't stored twice after an older release's seal is taken back" wi
   })
 }
 
+test "a batch is new if it has a console that was never unsealed, or is at a later time"
+    with scenarios {
+  with_sealed_store(() => {
+    _ = howfar("unseal --console a")
+    expect howfar("add", lines("a", "y@1") + lines("d", "y@1")) == "added 2 events\n"
+    _ = howfar("seal {at(60)} --console a")
+    expect howfar("add", lines("a", "y@60")) == "added 1 event\n"
+  })
+}
+
 // The last release that saved a chain for each step added these events, and ran "boot". That has
 // the steps p, q, r and s within 10s, and `reboot` is both a start and an end.
 //   a: on@0 p@1 q@2 r@3 p@8 q@9 p@10
