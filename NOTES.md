@@ -1,8 +1,7 @@
 # Notes
 
 ## Open questions about the spec
-- Should `unseal` reopen a session that a query has saved as finished because of the seal? That would
-  break rule 4, which the ticket doesn't name. So for now it's refused until that query is dropped.
+None.
 
 ## Rules that must always hold
 1. Each session counts once, at its furthest valid step, so counts never rise along the sequence.
@@ -28,6 +27,9 @@
 13. A command that writes never waits for a reader, or for anyone's output to be read.
 14. Whatever is written meanwhile, a reader prints the store as it was at one moment, and never calls
     a sound store damaged.
+15. `unseal` is refused if a query has saved a session that would be pending again without the seal.
+16. A query gives the answers that earlier releases gave, and so does a saved one that `define` would
+    now refuse.
 
 ## Other rules that a user would notice
 - A disqualified attempt keeps the steps that it had reached, so a boot that reaches the kernel and
@@ -43,8 +45,8 @@
   event at exactly the sealed time is still accepted.
 - `unseal` moves each chosen console's clock back to its own last stored event, however many seals
   have moved it. One that's already there is left as it is. A new seal may be earlier or later.
-- `unseal` is refused if a console is unknown, or if a query has saved a session of it that would
-  still be pending without the seal. A query that has merely run since the seal is no obstacle.
+- `unseal` is refused if a console is unknown. A query that has merely run since the seal is no
+  obstacle.
 - A batch with the same lines as a stored one adds nothing. It's answered with "already stored", or
   refused as too late once all its consoles have moved on. Blank lines are skipped. After `unseal`,
   it's answered as it was before the seal.
@@ -59,8 +61,8 @@
 - Any event breaks a silence, even one that no pattern matches. Events between sessions count for
   nothing. A start or an end event may satisfy a step too.
 - An event that disqualifies satisfies no step. A query is refused if that rules out a whole step.
-- A query that `define` now refuses, for a start that's also an end, still runs if it was saved
-  earlier. Defining it again is refused, and leaves the saved one as it is.
+- `define` refuses a start that's also an end even if just that query is saved already. The saved one
+  stays as it is.
 - A console's name is refused if it has half a surrogate pair, such as `\udc80`. In a kind or a
   field's name that becomes U+FFFD, and in a field's value it's kept.
 - A pattern compares JSON values, so 1 equals 1.0 but not "1". It can't name `time` or `console`.
@@ -99,8 +101,9 @@
   or the start that restarts it. Without one it has `(none)`, which differs from `null`.
 - Values compare as in patterns, and print as in step titles.
 - `run`, `sessions` and `compare` cover only the sessions that pass every option: began at or after
-  `--since` and before `--until`, on one of the `--console`s, and with each `--where`'s value. A
-  session is still judged on all its events, and `sessions` takes no value from after the last run.
+  the last `--since` and before the last `--until`, on one of the `--console`s, and with each
+  `--where`'s value. A session is still judged on all its events, and `sessions` takes no value from
+  after the last run.
 - An unknown console is refused. A malformed time, key or value is a bad command line, and so is a
   key with an empty part, or whose FIELD is `time`, `console` or `kind`. As in a pattern, an object
   that repeats a name is malformed.
