@@ -175,18 +175,6 @@ proof fn overtaken_can_go(chains: [Chain]) {
   if chains.size > 0 { overtaken_can_go(chains[..chains.size - 1]) }
 }
 
-proof fn advanced_is_live(
-  before: Chain,
-  after: Chain,
-  session: [Sighting],
-  next: Sighting,
-  limit: Limit,
-) {
-  require comes_next(next, session), next.disqualifier is none
-  require is_live(before, session, limit), has_advanced(before, after, next, limit)
-  claim is_live(after, session + [next], limit)
-}
-
 proof fn offered_are_sound(
   before: Tracker,
   offered: [Chain],
@@ -198,11 +186,6 @@ proof fn offered_are_sound(
   require has_offered(before.live, offered, next, limit)
   claim is_ranked(offered, 0)
   claim every chain in offered { is_live(chain, session + [next], limit) }
-
-  begun = offered.size - before.live.size
-  prove every at in begun..offered.size { is_live(offered[at], session + [next], limit) } by {
-    advanced_is_live(before.live[at - begun], offered[at], session, next, limit)
-  }
 }
 
 proof fn stays_sound(
@@ -246,23 +229,7 @@ proof fn offered_has_rival(
   claim has_rival(offered, chain.size, chain[0].id)
 
   last = chain.size - 1
-  begun = offered.size - before.live.size
-  if chain[last] != next.mark {
-    prove is_live(chain, session, limit)
-    prove covers(before, chain, session, limit)
-    prove every at, rival in before.live {
-      offered[at + begun].size >= rival.size and offered[at + begun][0] == rival[0]
-    }
-  } else if last > 0 {
-    prove is_live(chain[..last], session, limit)
-    prove covers(before, chain[..last], session, limit)
-    prove next.steps.has(last)
-    prove every at, rival in before.live {
-      if rival.size >= last and rival[0].id >= chain[0].id {
-        offered[at + begun].size > last and offered[at + begun][0] == rival[0]
-      }
-    }
-  }
+  if last > 0 and chain[last] == next.mark { prove is_live(chain[..last], session, limit) }
 }
 
 proof fn stays_covered(
@@ -279,24 +246,17 @@ proof fn stays_covered(
   require has_observed(before, after, next, limit), is_ranked(after.live, 1)
   claim covers(after, chain, session + [next], limit)
 
-  prove covers(before, chain, session, limit)
-
-  if is_attempt(chain, session + [next], limit) and chain[chain.size - 1] != next.mark {
-    prove is_attempt(chain, session, limit)
-  }
-
+  // The best attempt gets no shorter.
   prove every offered: List<Chain> {
     if next.disqualifier is none
         and has_offered(before.live, offered, next, limit)
-        and after.live == without_overtaken(offered) {
-      after.best().size >= before.best().size or after.stopped != before.stopped
+        and after.live == without_overtaken(offered)
+        and after.stopped == before.stopped {
+      after.best().size >= before.best().size
     }
   } by {
     offered_are_sound(before, offered, session, next, limit)
     overtaken_can_go(offered)
-    if before.live.size > 0 {
-      prove offered[offered.size - 1].size >= before.live[before.live.size - 1].size
-    }
   }
 
   prove every offered: List<Chain> {
@@ -307,8 +267,6 @@ proof fn stays_covered(
       has_rival(after.live, chain.size, chain[0].id)
     }
   } by {
-    offered_are_sound(before, offered, session, next, limit)
-    overtaken_can_go(offered)
     offered_has_rival(chain, before, offered, session, next, limit)
   }
 }
