@@ -41,4 +41,11 @@ for reader in events 'sessions q' 'sessions q --where on.fw=(none)'; do
   second=$((second + 10))
 done
 
+# A writer's own output holds up nobody either.
+howfar run q --examples 5000 | {
+  read -r first
+  boots $((second + 1)) $((second + 1)) | howfar add > /dev/null
+  cat > /dev/null
+}
+
 test "$(howfar check)" = ok
