@@ -83,7 +83,7 @@ None.
 - `sessions` prints the finished ones in the order they were saved, and then the pending ones.
 - A query can't be changed, only dropped and defined again. Dropping a missing one succeeds.
 - A command works on the store that STORE named when it started, even if it then waits for its input
-  or its turn. If that folder is deleted meanwhile, it fails with exit code 2.
+  or its turn. If it needs a file after that folder has been deleted, it fails with exit code 2.
 - STORE may be a link, but a store's own files may not be.
 - `init` refuses a folder that holds other files, and leaves an existing store and its segment size
   as they are.

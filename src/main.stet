@@ -103,19 +103,18 @@ fn Filters.choice(self, manifest: Manifest) -> Choice {
   }
 }
 
-fn Command.only_reads(self) -> Bool {
-  self is :sessions(_, _) | :explain(_) | :events(_) | :status | :check
-}
-
 fn open_folder(path: Path, command: Command) -> io.Folder {
   if command is :init(_) { return io.Folder.open_or_create(path) }
 
-  store.find(path, may_edit: not command.only_reads())
+  only_reads = command is :sessions(_, _) | :explain(_) | :events(_) | :status | :check
+  store.find(path, may_edit: not only_reads)
 }
 
 fn execute(path: Path, command: Command) {
   // A reader can't keep a writer waiting.
-  claim if command.only_reads() { io.Folder.lock never called }
+  claim if command is :sessions(_, _) | :explain(_) | :events(_) | :status | :check {
+    io.Folder.lock never called
+  }
 
   folder = open_folder(path, command)
   match command {
