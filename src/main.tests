@@ -6,17 +6,16 @@ import server/scenarios {
   remove_file, run_command, write_file, start_command, move_clock, wait,
 }
 import ./bench { Bench }
+import ./end_to_end/files {
+  blocks_of, contents_of, files_in, move_folder, replace_files, store_file,
+}
+import ./end_to_end/stores {
+  boot_query, first_log, first_store, pending_store, sealed_batches, sealed_store, with_boots,
+  with_saved_store, with_store,
+}
 import ./helpers { at, howfar, line, lines, refusal }
 
-fn with_machine(scene: fn()) { scenarios.run(main, autostart: false, scene) }
-
-// Its segments hold four events each.
-fn with_store(scene: fn()) {
-  with_machine(() => {
-    _ = howfar("init --segment-size 96")
-    scene()
-  })
-}
+pub fn with_machine(scene: fn()) { scenarios.run(main, autostart: false, scene) }
 
 test "init makes an empty store, and is safe to run again" with scenarios {
   with_machine(() => {
@@ -106,10 +105,7 @@ test "small batches are merged, and the files that they leave are removed" with 
     for batch in batches { _ = howfar("add", batch) }
     expect howfar("events") == batches.join("")
     expect howfar("status").starts_with("13 events in 3 segments\n")
-    expect List
-        .filled_by(14, n => n)
-        .count(n => read_file_bytes("db/{n.zero_pad(8)}.blocks") is not none)
-      == 3
+    expect files_in("db").count((name, _) => name.ends_with(".blocks")) == 3
   })
 }
 
@@ -283,22 +279,6 @@ test "a leap second shuts out no later event" with scenarios {
     _ = howfar("add", event.replace(at(0), "2016-12-31T23:59:60.7Z"))
     _ = howfar("seal 2016-12-31T23:59:60.8Z")
     expect howfar("add", event.replace(at(0), "2017-01-01T00:00:00.1Z")) == "added 1 event\n"
-  })
-}
-
-const boot_query = `
-  {"session": {"start": ["on"], "end": ["off"], "idle": "100s"},
-   "steps": ["rom", "kernel", "login"], "within": "30s", "disqualify": ["panic"]}
-  `
-
-// The store has run the query "boot", and has had more events since.
-fn with_boots(scene: fn()) {
-  with_store(() => {
-    _ = howfar("define boot", boot_query)
-    _ = howfar("add", lines("a", "on@0 rom@1 kernel@2 login@3 on@10 rom@11"))
-    _ = howfar("run boot")
-    _ = howfar("add", lines("a", "kernel@12 panic@13 off@14") + lines("b", "on@0 rom@1"))
-    scene()
   })
 }
 
@@ -804,18 +784,8 @@ test "explain lists the indexes that a query merges" with scenarios {
   })
 }
 
-// The files that the first release wrote for `with_boots`. They're never made again.
-const first_store = embed "golden/first_store/"
-
-fn with_first_store(scene: fn()) {
-  with_machine(() => {
-    for (name, contents) in first_store { write_file("db/{name}", contents) }
-    scene()
-  })
-}
-
 test "a store from the first release carries on where it was" with scenarios {
-  with_first_store(() => {
+  with_saved_store(first_store, () => {
     expect howfar("check") == "ok\n"
     expect howfar("sessions boot").lines().size == 2
     expect howfar("add", lines("b", "kernel@2 off@3")) == "added 2 events\n"
@@ -829,7 +799,7 @@ test "a store from the first release carries on where it was" with scenarios {
 }
 
 test "sessions that the first release saved can be chosen and compared" with scenarios {
-  with_first_store(() => {
+  with_saved_store(first_store, () => {
     expect began_where("login.x=(none)") == [0, 10]
     _ = howfar("add", line("b", 2, "banner", `{"build":7}`))
     _ = howfar("define fresh", boot_query)
@@ -839,28 +809,8 @@ test "sessions that the first release saved can be chosen and compared" with sce
   })
 }
 
-// The last release without `unseal` added these batches, sealed c at 500 and the others at 50, and
-// ran "boot".
-const sealed_store = embed "golden/sealed_store/"
-
-fn sealed_batches() -> List<Text> {
-  [
-    lines("a", "on@0 rom@1"),
-    lines("c", "on@0"),
-    lines("a", "x@1") + lines("b", "on@5"),
-    lines("a", "y@1 y@1 y@1 y@1 y@1"),
-  ]
-}
-
-fn with_sealed_store(scene: fn()) {
-  with_machine(() => {
-    for (name, contents) in sealed_store { write_file("db/{name}", contents) }
-    scene()
-  })
-}
-
 test "an older release's seal can be taken back" with scenarios {
-  with_sealed_store(() => {
+  with_saved_store(sealed_store, () => {
     expect refusal("unseal").starts_with("c can't be unsealed")
     expect howfar("unseal --console a --console b") == ""
     expect howfar("status").contains("a        {at(1)}\nb        {at(5)}\nc        {at(500)}\n")
@@ -870,7 +820,7 @@ test "an older release's seal can be taken back" with scenarios {
 }
 
 test "a batch isn't stored twice after an older release's seal is taken back" with scenarios {
-  with_sealed_store(() => {
+  with_saved_store(sealed_store, () => {
     for command in ["drop boot", "seal {at(60)}", "unseal"] { _ = howfar(command) }
 
     // None of these was stored in a row before the seal.
@@ -893,7 +843,7 @@ test "a batch isn't stored twice after an older release's seal is taken back" wi
 
 test "a batch is new if it has a console that was never unsealed, or is at a later time"
     with scenarios {
-  with_sealed_store(() => {
+  with_saved_store(sealed_store, () => {
     _ = howfar("unseal --console a")
     expect howfar("add", lines("a", "y@1") + lines("d", "y@1")) == "added 2 events\n"
     _ = howfar("seal {at(60)} --console a")
@@ -901,17 +851,9 @@ test "a batch is new if it has a console that was never unsealed, or is at a lat
   })
 }
 
-// The last release that saved a chain for each step added these events, and ran "boot". That has
-// the steps p, q, r and s within 10s, and `reboot` is both a start and an end.
-//   a: on@0 p@1 q@2 r@3 p@8 q@9 p@10
-//   b: on@0 p@1 q@2 r@3 panic@4 p@5
-//   c: on@0 p@1 q@2 reboot@3 p@4 q@5 r@6 s@7
-const pending_store = embed "golden/pending_store/"
-
 test "an older release's competing attempts carry on, in a query that's now refused"
     with scenarios {
-  with_machine(() => {
-    for (name, contents) in pending_store { write_file("db/{name}", contents) }
+  with_saved_store(pending_store, () => {
     _ = howfar("add", lines("a", "r@12 s@13 off@14") + lines("b", "q@6 off@7"))
     _ = howfar("add", lines("c", "reboot@8 p@9"))
     _ = howfar("run boot")
@@ -964,26 +906,6 @@ fn expect_damage_noticed(path: Str, broken: [u8], answers: [Text]) {
   write_file(path, whole)
 }
 
-// The manifest counts as file 0.
-fn store_file(number: Int) -> Text {
-  if number == 0 { "db/manifest" } else { "db/{number.zero_pad(8)}.blocks" }
-}
-
-fn contents_of(path: Str) -> List<u8> { read_file_bytes(path) else panic("there's no {path}") }
-
-// Each of the file's blocks, with its header.
-fn blocks_of(path: Str) -> List<List<u8>> {
-  whole = contents_of(path)
-  var found = List<List<u8>>(), start = 0
-  while start < whole.size {
-    end = start + 12 + Int(whole.load_le64(start))
-    found.push(whole[start..end])
-    start = end
-  }
-
-  found
-}
-
 // With a run after it, the store's files are a manifest, a log and four segments.
 test "a damaged file is reported, and never changes an answer" (position: u16, is_cut: Bool)
     with scenarios {
@@ -1026,7 +948,7 @@ test "any block that's written over another is reported in the first release's f
     with scenarios {
   set_time_limit(120s)
   path = store_file(each(0..6))
-  with_first_store(() => expect_misplaced_blocks_noticed(path))
+  with_saved_store(first_store, () => expect_misplaced_blocks_noticed(path))
 }
 
 test "a segment of another store is reported" with scenarios {
@@ -1070,25 +992,14 @@ test "another query's log is reported" with scenarios {
 }
 
 test "a log from the first release is protected once its query has run" with scenarios {
-  with_first_store(() => {
+  with_saved_store(first_store, () => {
     answers = right_answers()
     expect_damage_noticed(store_file(1), blocks_of(store_file(1)).reversed().join([]), answers)
   })
 }
 
-// The first release ran "boot" after each of three boots, on a, b and a. So its log has three
-// blocks of one size.
-const first_log = embed "golden/first_log/"
-
-fn with_first_log(scene: fn()) {
-  with_machine(() => {
-    for (name, contents) in first_log { write_file("db/{name}", contents) }
-    scene()
-  })
-}
-
 test "a repeated block in a log from the first release isn't counted twice" with scenarios {
-  with_first_log(() => {
+  with_saved_store(first_log, () => {
     [first, second, _] = blocks_of(store_file(1)) else panic("each run saves a block")
     write_file(store_file(1), first + second + first)
     expect run_command("db run boot").exit_code == 3
@@ -1098,7 +1009,7 @@ test "a repeated block in a log from the first release isn't counted twice" with
 test "however an old log's blocks are arranged, it's reported or has each session once"
     with scenarios {
   order = [each(0..3), each(0..3), each(0..3)]
-  with_first_log(() => {
+  with_saved_store(first_log, () => {
     printed = howfar("sessions boot")
     own = blocks_of(store_file(1))
     write_file(store_file(1), order.map(n => own[n]).join([]))
@@ -1117,7 +1028,7 @@ test "however an old log's blocks are arranged, it's reported or has each sessio
 }
 
 test "a misplaced index is reported in a segment from the first release too" with scenarios {
-  with_first_store(() => {
+  with_saved_store(first_store, () => {
     answers = right_answers()
     for place in 0..4 {
       var broken = blocks_of(store_file(2))
@@ -1128,7 +1039,7 @@ test "a misplaced index is reported in a segment from the first release too" wit
 }
 
 test "a misplaced timeline is reported in a segment from the first release" with scenarios {
-  with_first_store(() => {
+  with_saved_store(first_store, () => {
     var broken = blocks_of(store_file(2))
     broken[4] = blocks_of(store_file(4))[4]
     write_file(store_file(2), broken.join([]))
@@ -1202,24 +1113,20 @@ test "unseal is all or nothing" with scenarios {
   })
 }
 
-fn numbered_files() -> List<List<u8>?> {
-  List.filled_by(20, n => read_file_bytes(store_file(n + 1)))
-}
-
 test "an add that fills the disk before its commit leaves no files" with scenarios {
   with_boots(() => {
-    files = numbered_files()
+    files = files_in("db")
     batch = List.filled_by(50, n => line("c", n, "x")).join("")
     write_file("in", batch)
     room = each(0..12) * 100
     main_host().edit_disk((edit disk) => disk.free_bytes = room)
     answer = run_command("db add in")
     expect answer.exit_code == 2 and answer.stderr.ends_with(".blocks: the disk is full\n")
-    expect numbered_files() == files
+    expect files_in("db") == files
 
     piped = run_command("db add", input: batch)
     expect piped.exit_code == 2 and piped.stderr.ends_with(": the disk is full\n")
-    expect numbered_files() == files
+    expect files_in("db") == files
   })
 }
 
@@ -1238,9 +1145,9 @@ test "no command changes a file while the manifest is plainly the wrong one" wit
     }
 
     write_file("db/manifest", read_file_bytes("twin/manifest") else older)
-    files = numbered_files()
+    files = files_in("db")
     answer = run_command(action.arguments)
-    expect numbered_files() == files
+    expect files_in("db") == files
     if action is not :read {
       expect answer.exit_code == 2 and answer.stderr.ends_with(".blocks: no such file or folder\n")
     }
@@ -1286,30 +1193,6 @@ test "unseal takes turns with the commands that its seal affects" with scenarios
   with_inputs(() => {
     _ = howfar("seal {at(120)}")
     check_concurrent("db unseal", other.arguments, reads: state_commands)
-  })
-}
-
-// Every file in this folder, by its name there.
-fn files_in(folder: Str) -> Map<Text, List<u8>> {
-  main_host().edit_disk((edit disk) => {
-    var files = Map<Text, List<u8>>()
-    for path, contents in disk.files {
-      if path.strip_prefix("{folder}/") is some(name) { files[name] = contents }
-    }
-
-    files
-  })
-}
-
-fn replace_files(folder: Str, files: Map<Text, List<u8>>) {
-  for name, _ in files_in(folder) { remove_file("{folder}/{name}") }
-  for name, contents in files { write_file("{folder}/{name}", contents) }
-}
-
-// It replaces an empty folder.
-fn move_folder(from: Path, to: Path) {
-  main_host().edit_disk((edit disk) => {
-    with Fs = edit disk { expect Fs.rename(:path(from), :path(to)) is :done }
   })
 }
 
