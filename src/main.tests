@@ -6,6 +6,7 @@ import server/scenarios {
   remove_file, run_command, write_file, start_command, move_clock, wait,
 }
 import ./bench { Bench }
+import ./end_to_end/actions { Action, readers, reads_of, with_inputs, writers }
 import ./end_to_end/files {
   blocks_of, contents_of, files_in, move_folder, replace_files, store_file,
 }
@@ -871,36 +872,26 @@ test "an older release's competing attempts carry on, in a query that's now refu
   })
 }
 
-const reading_commands: List<Text> = [
-  "check",
-  "events",
-  "run boot",
-  "sessions boot",
-  "explain boot",
-  "sessions boot --where 'rom.x=(none)'",
-  "compare boot --by on.x",
-]
-
-// Brings "boot" up to date, and returns what each of the reading commands then prints.
-fn right_answers() -> List<Text> {
+// What each command that reports on the store prints, once "boot" is up to date.
+fn right_answers() -> Map<Action, Text> {
   _ = howfar("run boot")
-  reading_commands.map(command => howfar(command))
+  Map.of(readers() + [:run, :compare], action => (action, howfar(action.arguments)))
 }
 
 // While the file has these contents, `check` has to report it, and every other command has to
 // either report it or give its right answer.
-fn expect_damage_noticed(path: Str, broken: [u8], answers: [Text]) {
+fn expect_damage_noticed(path: Str, broken: [u8], answers: Map<Action, Text>) {
   whole = contents_of(path)
   write_file(path, broken)
 
   damaged = CommandResult { exit_code: 3, stderr: "howfar: {path} is damaged\n" }
   expect run_command("db check") == damaged
-  for n, command in reading_commands {
+  for action, right in answers {
     // What's printed before the damage is met has to be right too.
-    answer = run_command("db {command}")
-    expect answer == CommandResult { stdout: answers[n] }
+    answer = run_command(action.on("db"))
+    expect answer == CommandResult { stdout: right }
       or (answer == CommandResult { ..damaged, stdout: answer.stdout }
-        and answers[n].starts_with(answer.stdout))
+        and right.starts_with(answer.stdout))
   }
 
   write_file(path, whole)
@@ -1074,42 +1065,17 @@ test "an older manifest doesn't cost the only copy of the events" with scenarios
   })
 }
 
-// Every command that writes, and one that reads.
-table Action | arguments: Str {
-  add        | "db add more"
-  add_other  | "db add other"
-  seal       | "db seal 1970-01-01T00:02:00Z"
-  unseal     | "db unseal"
-  define     | "db define second query"
-  run        | "db run boot"
-  compare    | "db compare boot --by on.fw"
-  drop       | "db drop boot"
-  read       | "db events"
-}
-
-const state_commands: List<Text> = ["db status", "db events", "db sessions boot", "db check"]
-
-fn with_inputs(scene: fn()) {
-  with_boots(() => {
-    _ = howfar("seal {at(15)} --console a")
-    write_file("more", lines("a", "on@20 rom@21"))
-    write_file("other", lines("a", "kernel@21") + lines("c", "on@0"))
-    write_file("query", boot_query)
-    scene()
-  })
-}
-
 test "seal, define, run, compare and drop are all or nothing" with scenarios {
   set_time_limit(300s)
   action = each(Action.seal, Action.define, Action.run, Action.compare, Action.drop)
-  with_inputs(() => check_all_or_nothing(action.arguments, reads: state_commands))
+  with_inputs(() => check_all_or_nothing(action.on("db"), reads: reads_of("db")))
 }
 
 test "unseal is all or nothing" with scenarios {
   set_time_limit(120s)
   with_inputs(() => {
     _ = howfar("seal {at(120)}")
-    check_all_or_nothing("db unseal", reads: state_commands)
+    check_all_or_nothing("db unseal", reads: reads_of("db"))
   })
 }
 
@@ -1146,9 +1112,9 @@ test "no command changes a file while the manifest is plainly the wrong one" wit
 
     write_file("db/manifest", read_file_bytes("twin/manifest") else older)
     files = files_in("db")
-    answer = run_command(action.arguments)
+    answer = run_command(action.on("db"))
     expect files_in("db") == files
-    if action is not :read {
+    if action.writes {
       expect answer.exit_code == 2 and answer.stderr.ends_with(".blocks: no such file or folder\n")
     }
   })
@@ -1171,7 +1137,7 @@ test "a command that's waiting for its input holds up no other" with scenarios {
     waiting = start_command("db {command}")
     waiting.type_text(input)
     wait(1s)
-    expect start_command(action.arguments).wait_for_exit(5s) == 0
+    expect start_command(action.on("db")).wait_for_exit(5s) == 0
 
     waiting.close_input()
     expect waiting.wait_for_exit(5s) == 0
@@ -1181,9 +1147,9 @@ test "a command that's waiting for its input holds up no other" with scenarios {
 
 test "two commands at once act as if one ran after the other" with scenarios {
   set_time_limit(300s)
-  first = each(Action.all)
-  second = each(Action.all)
-  with_inputs(() => check_concurrent(first.arguments, second.arguments, reads: state_commands))
+  first = each(writers() + [:events])
+  second = each(writers() + [:events])
+  with_inputs(() => check_concurrent(first.on("db"), second.on("db"), reads: reads_of("db")))
 }
 
 // Under this seal, the add is too late, and the run finishes a session that then stops the unseal.
@@ -1192,7 +1158,7 @@ test "unseal takes turns with the commands that its seal affects" with scenarios
   other = each(Action.add, Action.run)
   with_inputs(() => {
     _ = howfar("seal {at(120)}")
-    check_concurrent("db unseal", other.arguments, reads: state_commands)
+    check_concurrent("db unseal", other.on("db"), reads: reads_of("db"))
   })
 }
 
@@ -1203,15 +1169,12 @@ fn swap_stores() {
 
 // What a command answered, and what the store in this folder holds after it.
 fn outcome(answer: CommandResult, folder: Str) -> (CommandResult, List<CommandResult>) {
-  (answer, state_commands.map(command => run_command(command.replace_first("db", folder))))
+  (answer, reads_of(folder).map(command => run_command(command)))
 }
 
 test "a command works wholly on one store, whenever another takes its name" with scenarios {
   set_time_limit(300s)
-  command = each(
-    Action.all.map(action => action.arguments)
-      + ["db add", "db init", "db status", "db check", "db explain boot", "db sessions boot"]
-  )
+  arguments = each(Action.all.map(action => action.arguments) + ["add", "init"])
   input = lines("a", "x@30")
   with_inputs(() => {
     _ = run_command("twin init")
@@ -1220,14 +1183,14 @@ test "a command works wholly on one store, whenever another takes its name" with
     stores = [files_in("db"), files_in("twin")]
     expected = stores.map(files => {
       replace_files("alone", files)
-      outcome(run_command(command.replace_first("db", "alone"), input: input), "alone")
+      outcome(run_command("alone {arguments}", input: input), "alone")
     })
 
     for operation in 1..1000 {
       (answer, swapped) = sim.pause_at_file_operation(
         operation,
         1m,
-        () => run_command(command, input: input),
+        () => run_command("db {arguments}", input: input),
         _ => swap_stores(),
       )
       if swapped is none { return }
@@ -1266,15 +1229,6 @@ test "an add whose store is deleted fails, and leaves the next one there alone" 
     expect howfar("events") == ""
   })
 }
-
-const readers: List<Text> = [
-  "events",
-  "sessions boot",
-  "sessions boot --where 'on.x=(none)'",
-  "explain boot",
-  "status",
-  "check",
-]
 
 // Holds the reader up before this file operation, while others add this batch, and run and replace
 // its query. They mustn't wait, and it has to print the store as it was before them or after.
@@ -1316,7 +1270,7 @@ fn with_batches(sizes: [Int], scene: fn()) {
 // One more event merges the last three segments.
 test "a reader holds up no writer, and prints one state, wherever it's held up" with scenarios {
   set_time_limit(300s)
-  reader = each(readers)
+  reader = each(readers()).arguments
   with_batches([16, 8, 3, 1], () => {
     files = files_in("db")
     var operation = 1
