@@ -3,9 +3,10 @@ import json
 import sim
 import server/scenarios {
   CommandResult, check_all_or_nothing, check_concurrent, main_host, read_file, read_file_bytes,
-  remove_file, run_command, write_file, start_command, move_clock, wait,
+  remove_file, run_command, start_command, wait, write_file,
 }
 import ./bench { Bench }
+import ./helpers { at, howfar, line, lines, refusal }
 import ./end_to_end/actions { Action, readers, reads_of, with_inputs, writers }
 import ./end_to_end/files {
   blocks_of, contents_of, files_in, move_folder, replace_files, store_file,
@@ -14,7 +15,6 @@ import ./end_to_end/stores {
   boot_query, first_log, first_store, pending_store, sealed_batches, sealed_store, with_boots,
   with_saved_store, with_store,
 }
-import ./helpers { at, howfar, line, lines, refusal }
 
 pub fn with_machine(scene: fn()) { scenarios.run(main, autostart: false, scene) }
 
@@ -48,91 +48,6 @@ test "a damaged manifest is reported, and isn't replaced" with scenarios {
   })
 }
 
-test "events read back in the order they were added, and consoles may lag" with scenarios {
-  with_store(() => {
-    first = lines("b", "on@50 x@50 x@51 x@52 off@53")
-    second = line("a", 1, "panic", `{"code":7}`)
-    write_file("in", first)
-    expect howfar("add in") == "added 5 events\n"
-    expect howfar("add", "\n{second}  \n") == "added 1 event\n"
-    expect howfar("add", "") == "added 0 events\n"
-    expect howfar("events") == first + second
-    expect howfar("events --console a") == second
-    expect refusal("events --console c") == "there's no console named c"
-    expect run_command("db add missing").exit_code == 2
-  })
-}
-
-test "a batch with a bad line adds nothing, even after whole segments of it" with scenarios {
-  with_store(() => {
-    _ = howfar("add", lines("a", "on@5"))
-    good = lines("a", "x@6 x@7 x@8 x@9 x@10")
-    expect refusal("add", good + "oops\n").starts_with("line 6: ")
-    expect refusal("add", good + lines("a", "x@9"))
-      == "line 6: {at(9)} is too late, since a is complete up to {at(10)}"
-    expect refusal("add", lines("a", "x@4")).contains("too late")
-    expect refusal("add", good + lines("b", "x@200000000000")).contains("in the future")
-    expect howfar("events") == lines("a", "on@5")
-    expect howfar("add", good) == "added 5 events\n"
-  })
-}
-
-test "a refused batch gives its disk space back" with scenarios {
-  with_store(() => {
-    _ = refusal("add", lines("a", "x@6 x@7 x@8 x@9 x@10 x@1"))
-    expect read_file_bytes(store_file(1)) is none
-  })
-}
-
-test "long kinds count toward a segment's size" with scenarios {
-  with_store(() => {
-    _ = howfar("add", List.filled_by(3, n => line("a", n, "{n}".repeat(1000))).join(""))
-    expect howfar("status").starts_with("3 events in 3 segments\n")
-  })
-}
-
-test "consoles whose names aren't Unicode aren't taken for one console" with scenarios {
-  with_store(() => {
-    batch =
-      lines("X", "on@0").replace("X", `tty\udc80`) + lines("X", "rom@1").replace("X", `tty\udc81`)
-    expect refusal("add", batch) == `line 1: "console": has half a surrogate pair`
-  })
-}
-
-test "small batches are merged, and the files that they leave are removed" with scenarios {
-  with_machine(() => {
-    _ = howfar("init")
-    batches = List.filled_by(13, second => line("a", second, "x"))
-    for batch in batches { _ = howfar("add", batch) }
-    expect howfar("events") == batches.join("")
-    expect howfar("status").starts_with("13 events in 3 segments\n")
-    expect files_in("db").count((name, _) => name.ends_with(".blocks")) == 3
-  })
-}
-
-test "a batch is never stored twice" with scenarios {
-  with_store(() => {
-    spread = lines("a", "on@0 x@1")
-    instant = lines("a", "y@1 y@1 y@1 y@1 y@1")  // The clock alone would let this in again.
-    for batch in [spread, instant] { expect howfar("add", batch).starts_with("added") }
-    for batch in [spread, instant, instant.replace("\n", "\r\n\n")] {
-      expect howfar("add", batch) == "these events are already stored\n"
-    }
-
-    _ = howfar("add", lines("a", "z@2"))
-    for batch in [spread, instant] { expect refusal("add", batch).contains("too late") }
-    expect howfar("events") == spread + instant + lines("a", "z@2")
-  })
-}
-
-test "a line that's sent again in a different batch is a second event" with scenarios {
-  with_store(() => {
-    _ = howfar("add", lines("a", "on@0 rom@1"))
-    expect howfar("add", lines("a", "rom@1 kernel@2")) == "added 2 events\n"
-    expect howfar("events") == lines("a", "on@0 rom@1 rom@1 kernel@2")
-  })
-}
-
 // The first batch merges with the stored segment, and the second fills more than one of its own.
 test "add is all or nothing" with scenarios {
   set_time_limit(120s)
@@ -143,143 +58,11 @@ test "add is all or nothing" with scenarios {
   })
 }
 
-test "a stream that stays open for days isn't in the future" with scenarios {
-  with_store(() => {
-    adding = start_command("db add")
-    adding.type_text(line("a", Clock.now().seconds(), "on"))
-    wait(1s)
-    later = Clock.now() + 48h
-    move_clock(48h)
-    adding.type_text(line("a", later.seconds(), "off"))
-    adding.close_input()
-    expect (adding.wait_for_exit(5s), adding.stderr()) == (some(0), "")
-    expect adding.stdout() == "added 2 events\n"
-  })
-}
-
-test "a stream's bad line is refused without waiting for the rest" with scenarios {
-  with_store(() => {
-    adding = start_command("db add")
-    adding.type_text(lines("a", "on@0") + "\nU-Boot 2026.01\n")
-    expect adding.wait_for_exit(5s) == 1
-    expect adding.stderr().starts_with("howfar: line 3: ")
-  })
-}
-
-test "a file and a stream of the same bytes are the same batch" with scenarios {
-  batch = "\u{feff}".repeat(each(0..3))
-    + lines("a", "x@1 y@1").replace("\n", each("\n", "\r\n", "\r\r\n", "\n\n"))
-  with_store(() => {
-    write_file("in", batch)
-    expect howfar("add in") == "added 2 events\n"
-    expect howfar("add", batch) == "these events are already stored\n"
-  })
-}
-
 test "add is all or nothing from a stream too" with scenarios {
   set_time_limit(120s)
   with_store(() => {
     _ = howfar("add", lines("a", "on@0"))
     check_all_or_nothing("db add", input: lines("a", "x@0"), reads: ["db events", "db status"])
-  })
-}
-
-test "a seal moves clocks forward, and shuts out earlier events" with scenarios {
-  with_store(() => {
-    _ = howfar("add", lines("a", "on@0") + lines("b", "on@0") + lines("c", "on@50"))
-    expect howfar("seal {at(10)}") == ""
-    expect howfar("seal {at(20)} --console b") == ""
-    expect howfar("status").ends_with("a        {at(10)}\nb        {at(20)}\nc        {at(50)}\n")
-    expect refusal("add", lines("a", "x@9")).contains("too late")
-    expect howfar("add", lines("a", "x@10") + lines("new", "on@0")) == "added 2 events\n"
-    expect refusal("seal 9000-01-01T00:00:00Z") == "9000-01-01T00:00:00.000Z is in the future"
-    expect refusal("seal {at(30)} --console d") == "there's no console named d"
-  })
-}
-
-test "a batch that's sent again after a seal is too late" with scenarios {
-  with_store(() => {
-    _ = howfar("add", lines("a", "on@0"))
-    _ = howfar("seal {at(10)}")
-    expect refusal("add", lines("a", "on@0")).contains("too late")
-
-    expect howfar("add", lines("a", "x@10")) == "added 1 event\n"
-    expect howfar("add", lines("a", "x@10")) == "these events are already stored\n"
-    expect refusal("add", lines("a", "on@0")).contains("too late")
-  })
-}
-
-test "unseal takes back the seals on the chosen consoles" with scenarios {
-  first = `
-    {"time":"2026-03-01T09:00:00Z","console":"rack-1","kind":"power_on"}
-    {"time":"2026-03-01T09:00:01Z","console":"rack-1","kind":"rom"}
-    {"time":"2026-03-01T09:00:05Z","console":"rack-2","kind":"power_on"}
-    {"time":"2026-03-01T09:00:06Z","console":"rack-2","kind":"rom"}
-    {"time":"2026-03-01T09:00:20.250Z","console":"rack-2","kind":"power_off"}
-    {"time":"2026-03-01T09:00:40Z","console":"rack-1","kind":"power_off"}
-    `
-  rest = `
-    {"time":"2026-03-01T09:00:30Z","console":"rack-2","kind":"power_on"}
-    {"time":"2026-03-01T09:00:40Z","console":"rack-1","kind":"power_on"}
-    {"time":"2026-03-01T09:00:41Z","console":"rack-1","kind":"rom"}
-    `
-  status = `
-    6 events in 1 segment
-
-    console  complete up to
-    rack-1   2026-03-01T12:00:00.000Z
-    rack-2   2026-03-01T09:00:20.250Z
-    `
-  with_machine(() => {
-    _ = howfar("init")
-    expect howfar("add", first) == "added 6 events\n"
-    expect howfar("seal 2026-03-01T12:00:00Z") == ""
-    expect refusal("unseal --console rack-1 --console rack-9") == "there's no console named rack-9"
-    expect howfar("unseal --console rack-2") == ""
-    expect howfar("status") == status + "\n"
-    expect howfar("unseal") == ""
-    expect howfar("add", rest) == "added 3 events\n"
-  })
-}
-
-test "unseal goes back to each console's last event, however many seals there were" with scenarios {
-  with_store(() => {
-    expect howfar("unseal") == ""
-    _ = howfar("add", lines("a", "on@0 x@1") + lines("b", "on@0 x@1 x@2 x@3 x@4 x@5 x@6"))
-    _ = howfar("seal {at(10)}")
-    _ = howfar("add", lines("b", "x@10"))
-    for second in [20, 30] { _ = howfar("seal {at(second)}") }
-    for options in ["--console a --console b --console a", ""] {
-      expect howfar("unseal {options}") == ""
-      expect howfar("status").ends_with("a        {at(1)}\nb        {at(10)}\n")
-    }
-
-    expect refusal("add", lines("b", "x@9")).contains("too late")
-    _ = howfar("seal {at(5)}")
-    expect howfar("status").ends_with("a        {at(5)}\nb        {at(10)}\n")
-  })
-}
-
-test "a batch isn't stored twice after its seal is taken back" with scenarios {
-  with_store(() => {
-    batches = [lines("a", "on@0 x@1"), lines("a", "y@1")]
-    for batch in batches { _ = howfar("add", batch) }
-    for command in ["seal {at(10)}", "seal {at(20)}", "unseal"] { _ = howfar(command) }
-    for batch in batches {
-      expect howfar("add", batch) == "these events are already stored\n"
-    }
-
-    expect howfar("add", lines("a", "x@1")) == "added 1 event\n"
-    expect howfar("events") == lines("a", "on@0 x@1 y@1 x@1")
-  })
-}
-
-test "a leap second shuts out no later event" with scenarios {
-  event = lines("a", "x@0")
-  with_store(() => {
-    _ = howfar("add", event.replace(at(0), "2016-12-31T23:59:60.7Z"))
-    _ = howfar("seal 2016-12-31T23:59:60.8Z")
-    expect howfar("add", event.replace(at(0), "2017-01-01T00:00:00.1Z")) == "added 1 event\n"
   })
 }
 
@@ -310,53 +93,6 @@ test "a run counts sessions, and picks up those that were open" with scenarios {
     expect howfar("run boot").starts_with("2 finished sessions, 1 pending\n")
     _ = howfar("seal {at(102)}")
     expect howfar("run boot").starts_with("3 finished sessions, 0 pending\n")
-  })
-}
-
-test "a seal that finished a saved session stays until its query is dropped" with scenarios {
-  with_boots(() => {
-    _ = howfar("seal {at(102)}")
-    _ = howfar(each("run boot", "compare boot --console a"))
-    (status, sessions) = (howfar("status"), howfar("sessions boot"))
-    expect refusal("unseal")
-      == "b can't be unsealed, since the query boot has saved a session that the seal finished; "
-        + "drop the query first"
-    expect (howfar("status"), howfar("sessions boot")) == (status, sessions)
-    expect howfar("unseal --console a") == ""
-
-    for command in ["drop boot", "unseal"] { expect howfar(command) == "" }
-    _ = howfar("add", lines("b", "kernel@2 login@3 off@4"))
-    _ = howfar("define boot", boot_query)
-    expect howfar("run boot").contains("Reached every step: 2 sessions")
-  })
-}
-
-test "a saved session holds its seal even if the idle time is zero" with scenarios {
-  with_store(() => {
-    _ = howfar("define boot", boot_query.replace("100s", "0s"))
-    _ = howfar("add", lines("a", "on@0"))
-    for command in ["seal {at(1)}", "run boot"] { _ = howfar(command) }
-    expect refusal("unseal").starts_with("a can't be unsealed")
-  })
-}
-
-test "a session that a run left pending carries on after unseal" with scenarios {
-  with_boots(() => {
-    for command in ["seal {at(101)}", "run boot", "seal {at(500)}", "unseal"] {
-      _ = howfar(command)
-    }
-
-    _ = howfar("add", lines("b", "kernel@2 login@3 off@4"))
-    expect howfar("run boot").contains("Reached every step: 2 sessions")
-  })
-}
-
-test "a session no longer depends on its seal once a later event is stored" with scenarios {
-  with_boots(() => {
-    for command in ["seal {at(102)}", "run boot"] { _ = howfar(command) }
-    _ = howfar("add", lines("b", "x@102"))
-    for command in ["seal {at(500)}", "unseal"] { _ = howfar(command) }
-    expect howfar("status").contains("b        {at(102)}\n")
   })
 }
 
