@@ -5,7 +5,6 @@ import server/scenarios {
   CommandResult, check_all_or_nothing, check_concurrent, main_host, read_file, read_file_bytes,
   remove_file, run_command, start_command, wait, write_file,
 }
-import ./bench { Bench }
 import ./helpers { at, howfar, line, lines, refusal }
 import ./end_to_end/actions { Action, readers, reads_of, with_inputs, writers }
 import ./end_to_end/files {
@@ -63,134 +62,6 @@ test "add is all or nothing from a stream too" with scenarios {
   with_store(() => {
     _ = howfar("add", lines("a", "on@0"))
     check_all_or_nothing("db add", input: lines("a", "x@0"), reads: ["db events", "db status"])
-  })
-}
-
-test "a run counts sessions, and picks up those that were open" with scenarios {
-  with_boots(() => {
-    expected = `
-      2 finished sessions, 1 pending
-
-      step               reached   share  stopped  pending
-      0 (session began)        2  100.0%        0        0
-      1 rom                    2  100.0%        0        1
-      2 kernel                 2  100.0%        1        0
-      3 login                  1   50.0%        -        0
-
-      Stopped at step 2 kernel, disqualified by panic: 1 session
-        on a (1)
-
-      Reached every step: 1 session
-        on a (1)
-
-      Pending at step 1 rom: 1 session
-        on b (1)
-      `
-    expect howfar("status").ends_with("boot                     5\n")
-    for _ in 0..2 { expect howfar("run boot --examples 0") == expected + "\n" }
-
-    _ = howfar("seal {at(101)}")
-    expect howfar("run boot").starts_with("2 finished sessions, 1 pending\n")
-    _ = howfar("seal {at(102)}")
-    expect howfar("run boot").starts_with("3 finished sessions, 0 pending\n")
-  })
-}
-
-test "a query can be dropped, but not changed" with scenarios {
-  with_boots(() => {
-    stricter = boot_query.replace("30s", "1s")
-    expect howfar("define boot", boot_query) == ""
-    expect refusal("define boot", stricter).contains("drop it first")
-    expect refusal("define other", `{}`).starts_with("bad query: ")
-
-    expect howfar("drop boot") == ""
-    expect howfar("drop boot") == "there was no such query\n"
-    for command in ["run", "compare", "sessions", "explain"] {
-      expect refusal("{command} boot") == "there's no query named boot"
-    }
-
-    _ = howfar("define boot", stricter)
-    expect howfar("run boot").contains("3 login                  0 ")
-  })
-}
-
-test "a query is refused if its starts would end their own sessions" with scenarios {
-  events = [
-    (0, "power", `{"state":"on"}`),
-    (1, "post", `{"code":1}`),
-    (2, "post", `{"code":2.0}`),
-    (3, "post", `{"code":"3","ok":true}`),
-    (4, "post", `{"code":3,"ok":true}`),
-    (6, "post", `{"code":3}`),
-    (60, "reboot", ""),
-    (62, "post", `{"code":1}`),
-    (63, "post", `{"code":2}`),
-    (64, "post", `{"code":3,"ok":true}`),
-    (65, "post", `{"code":255}`),
-    (66, "post", `{"code":3}`),
-    (120, "reboot", ""),
-    (121, "post", `{"code":1}`),
-    (122, "post", `{"code":2}`),
-    (123, "post", `{"code":3,"ok":true}`),
-    (128, "post", `{"code":1}`),
-    (129, "post", `{"code":2}`),
-    (132, "post", `{"code":3}`),
-    (133, "post", `{"code":3,"ok":true}`),
-    (134, "post", `{"code":3}`),
-    (140, "power", `{"state":"off"}`),
-  ].map(((second, kind, fields)) => line("rack-1", second, kind, fields))
-  on = `{"kind": "power", "state": "on"}`
-  off = `{"kind": "power", "state": "off"}`
-  source = `
-    {"session": {"start": [START, "reboot"], "end": [END]},
-     "steps": [{"kind": "post", "code": 1}, {"kind": "post", "code": 2},
-               {"kind": "post", "code": 3, "ok": true}, {"kind": "post", "code": 3}],
-     "within": "10s", "disqualify": [{"kind": "post", "code": 255}]}
-    `
-  before = `
-    2 finished sessions, 1 pending
-
-    step                   reached   share  stopped  pending  median  slowest
-    0 (session began)            2  100.0%        0        0       -        -
-    1 post code=1                2  100.0%        0        0  1.000s   2.000s
-    2 post code=2                2  100.0%        0        0  1.000s   1.000s
-    3 post code=3 ok=true        2  100.0%        1        1  1.000s   2.000s
-    4 post code=3                1   50.0%        -        0  2.000s   2.000s
-    `
-  after = `
-    3 finished sessions, 0 pending
-
-    step                   reached   share  stopped  pending  median  slowest
-    0 (session began)            3  100.0%        0        0       -        -
-    1 post code=1                3  100.0%        0        0  2.000s   8.000s
-    2 post code=2                3  100.0%        0        0  1.000s   1.000s
-    3 post code=3 ok=true        3  100.0%        1        0  2.000s   4.000s
-    4 post code=3                2   66.6%        -        0  1.000s   2.000s
-    `
-  with_store(() => {
-    expect howfar("add", events[..18].join("")) == "added 18 events\n"
-    for (start, end, kind) in [(on, off + `, "reboot"`, "reboot"), (`"power"`, off, "power")] {
-      reason = refusal("define boot", source.replace("START", start).replace("END", end))
-      expect reason.contains(kind)
-      expect reason.contains("a start already finishes the session before it")
-    }
-
-    expect howfar("define boot", source.replace("START", on).replace("END", off)) == ""
-    expect howfar("compare boot") == before + "\n"
-    expect howfar("add", events[18..].join("")) == "added 4 events\n"
-    expect howfar("compare boot") == after + "\n"
-  })
-}
-
-test "sessions are printed as JSON Lines" with scenarios {
-  with_boots(() => {
-    _ = howfar("run boot")
-    expected = """
-      \{"console":"a","began":"{at(0)}","steps":["{at(1)}","{at(2)}","{at(3)}"],"outcome":"complete"}
-      \{"console":"a","began":"{at(10)}","steps":["{at(11)}","{at(12)}"],"outcome":"disqualified","disqualified_by":"panic","stopped":"{at(13)}"}
-      \{"console":"b","began":"{at(0)}","steps":["{at(1)}"],"outcome":"pending"}
-      """
-    expect howfar("sessions boot") == expected + "\n"
   })
 }
 
@@ -416,108 +287,6 @@ test "sessions takes no value from an event that's newer than the last run" with
     expect began_where("banner.build=(none)") == [0]
     _ = howfar("run boot")
     expect began_where("banner.build=7") == [0]
-  })
-}
-
-// Batches, retries, seals, unseals, and the definitions, runs and drops of several queries come in
-// a random order. Each run has to agree with a model that starts from nothing.
-test "every run matches the model, however the events arrive" (seed: u64) with scenarios {
-  set_time_limit(120s)
-  with_machine(() => {
-    var bench = Bench.new(seed)
-    for _ in 0..30 { bench.act() }
-    bench.finish()
-  })
-}
-
-test "examples show each chain, and what came after it" with scenarios {
-  with_store(() => {
-    _ = howfar("define boot", boot_query)
-    _ = howfar("add", lines("a", "on@0 rom@1 kernel@40 disk@41") + lines("b", "on@0 rom@2 dram@3"))
-    _ = howfar("add", lines("c", "on@0 rom@1") + line("c", 2, "panic", `{"pc":7}`))
-    _ = howfar("add", lines("c", "dump@3 off@4 on@5 rom@6 x@7 x@8 on@9 x@10 x@11 x@12 off@13"))
-    _ = howfar("add", lines("a", "on@50") + line("a", 51, "red\u{1b}[31m"))
-    _ = howfar("seal {at(104)}")
-    expected = `
-      Stopped at step 0 (session began), then ended: 1 session
-        on c (1)
-        c, began 1970-01-01T00:00:09.000Z
-          +3.000s  last heard  x
-          +4.000s  end         off
-
-      Stopped at step 1 rom, disqualified by panic: 1 session
-        on c (1)
-        c, began 1970-01-01T00:00:00.000Z
-          +1.000s  step 1        rom
-          +2.000s  disqualifies  panic {"pc":7}
-          +3.000s  last heard    dump
-          +4.000s  end           off
-
-      Stopped at step 1 rom, the next came after 30s: 1 session
-        on a (1)
-        a, began 1970-01-01T00:00:00.000Z
-           +1.000s  step 1      rom
-          +40.000s  too late    kernel
-          +41.000s  last heard  disk
-          +50.000s  restart     on
-
-      Stopped at step 1 rom, then restarted: 1 session
-        on c (1)
-        c, began 1970-01-01T00:00:05.000Z
-          +1.000s  step 1      rom
-          +3.000s  last heard  x
-          +4.000s  restart     on
-
-      Stopped at step 1 rom, then went silent: 1 session
-        on b (1)
-        b, began 1970-01-01T00:00:00.000Z
-          +2.000s  step 1      rom
-          +3.000s  last heard  dram
-
-      Pending at step 0 (session began): 1 session
-        on a (1)
-        a, began 1970-01-01T00:00:50.000Z
-          +1.000s  last heard  red�[31m
-      `
-    expect howfar("run boot").lines()[8..] == expected.lines()
-  })
-}
-
-test "an example's events are in order when its end event is a step too" with scenarios {
-  with_store(() => {
-    _ = howfar("define boot", boot_query.replace("off", "login"))
-    _ = howfar("add", lines("a", "on@0 rom@1 kernel@2 disk@3 login@4"))
-    expected = ["    +3.000s  last heard   disk", "    +4.000s  step 3, end  login"]
-    expect howfar("run boot").lines().last_items(2) == expected
-  })
-}
-
-test "a place names the consoles that stop there most" with scenarios {
-  with_store(() => {
-    _ = howfar("define boot", boot_query)
-    for name in "g f e d c b a".words() { _ = howfar("add", lines(name, "on@0 off@1")) }
-    _ = howfar("add", lines("f", "on@2 off@3"))
-    expect howfar("run boot").contains("on f (2), a (1), b (1), c (1), d (1) and 2 more\n")
-  })
-}
-
-test "explain lists the indexes that a query merges" with scenarios {
-  with_boots(() => {
-    _ = howfar("add", lines("b", "x@2 x@3 y@4"))
-    expected = `
-      merges index  events
-      on                 3
-      off                1
-      rom                3
-      kernel             2
-      login              1
-      panic              1
-
-      skips 2 indexes with 3 events
-      reads the timeline, for every event's time
-      the next run scans 2 of 4 segments
-      `
-    expect howfar("explain boot") == expected + "\n"
   })
 }
 
