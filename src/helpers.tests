@@ -1,7 +1,9 @@
 // What the tests of whole commands share.
+import json
 import time
 import server/scenarios { run_command }
 import ./event { Event }
+import ./export
 
 // Runs a command on the store "db", which has to succeed, and returns what it prints.
 pub fn howfar(arguments: Str, input: Str = "") -> Text {
@@ -32,4 +34,11 @@ pub fn lines(console: Str, script: Str) -> Text {
       line(console, second.to_int() else panic("bad time"), kind)
     })
     .join("")
+}
+
+// The seconds at which the sessions of "boot" that meet this condition began.
+pub fn began_where(condition: Str) -> List<Int> {
+  howfar("sessions boot --where '{condition}'")
+    .lines()
+    .map(text => json.decode<export.Record>(text).began.seconds())
 }
