@@ -6,11 +6,11 @@ import time
 import server/scenarios { read_file_bytes, write_file }
 import ./blocks
 import ./helpers { howfar, refusal }
+import ./manifest { Manifest }
 import ./model { Boot, Question, Sample }
 import ./model_choice
 import ./model_report
 import ./query { Query }
-import ./store { Manifest }
 
 // A query in the store, with the model's sessions and the lines that `sessions` printed after its
 // last run.

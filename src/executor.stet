@@ -5,11 +5,13 @@ import ./choice { Choice }
 import ./comparison { Comparison, GroupKey }
 import ./event { Name }
 import ./funnel { Tally }
+import ./manifest { SavedQuery }
 import ./plan { Plan }
 import ./query { Query }
+import ./refusal { Refused }
 import ./session_log
 import ./sessions { Past, Run, Runner, Session }
-import ./store { Refused, SavedQuery, Store }
+import ./store { Store }
 import ./values { Field, Finder, Value }
 
 // A query can't be changed, since its saved sessions would then be answers to another question.

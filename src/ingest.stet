@@ -3,10 +3,13 @@
 import io
 import sha256
 import time
+import ./console_state { ConsoleState }
 import ./event { Event, Name }
 import ./executor
+import ./manifest { Manifest }
+import ./refusal { Refused }
 import ./segment { Row }
-import ./store { ConsoleState, Manifest, Refused, Store }
+import ./store { Store }
 
 // A clock can't go back past an event, so one wild timestamp would shut its console out for good.
 // This leaves room for a bench that has the wrong time zone.
@@ -83,10 +86,10 @@ pub fn add(edit store: Store, take input: io.Reader, now: Moment) -> Added {
 
     event = parse_line(line, line_number)
     if event.time > now + max_lead {
-      fail refusal(line_number, "{time.format(event.time)} is more than a day in the future")
+      fail line_refusal(line_number, "{time.format(event.time)} is more than a day in the future")
     }
 
-    too_late = batch.push(edit store, event).map(reason => refusal(line_number, reason))
+    too_late = batch.push(edit store, event).map(reason => line_refusal(line_number, reason))
   })
 
   digest = digest_of(hash)
@@ -211,10 +214,10 @@ pub fn unseal(edit store: Store, console_names: [Text]) {
 }
 
 fn parse_line(line: [u8], line_number: Int) -> Event {
-  Event.parse(line) catch e { fail refusal(line_number, e.public_message()) }
+  Event.parse(line) catch e { fail line_refusal(line_number, e.public_message()) }
 }
 
-fn refusal(line_number: Int, reason: Str) -> Refused {
+fn line_refusal(line_number: Int, reason: Str) -> Refused {
   Refused { reason: "line {line_number}: {reason}" }
 }
 

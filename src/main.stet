@@ -10,10 +10,12 @@ import ./event { Name, Stamp }
 import ./executor
 import ./export
 import ./ingest
+import ./manifest { Manifest }
 import ./places
 import ./query { Query }
+import ./refusal { Refused }
 import ./report
-import ./store { Manifest }
+import ./store
 
 // A command looks its store's name up once, and reaches every file through that open folder. So it
 // never touches another store that's given the name meanwhile. Only its input is read by name.
@@ -151,11 +153,11 @@ fn add_events(folder: io.Folder, file: Path?) {
 
 fn define_query(folder: io.Folder, name: Name, file: Path?) {
   query = Query.parse(io.reader_or_stdin(file).read_all()) catch json.Error(e) {
-    fail store.Refused { reason: "bad query: {e.public_message()}" }
+    fail Refused { reason: "bad query: {e.public_message()}" }
   }
 
   if query.session.clashing_kind() is some(kind) {
-    fail store.Refused {
+    fail Refused {
       reason: "bad query: the same {kind} event would both start and end a session, "
         + "but a start already finishes the session before it",
     }
@@ -239,7 +241,7 @@ fn main() -> u8 {
   options = cli.read<Options>("howfar") catch e { return cli.report(e) }
   execute(options.folder.path(), options.command) catch failure {
     return match failure {
-      store.Refused(refused) => report_error(1, refused.reason)
+      Refused(refused) => report_error(1, refused.reason)
       io.Error(error) => report_error(2, error.unquoted())
       blocks.Damaged(damaged) => report_error(3, "{damaged.file} is damaged")
     }

@@ -2,11 +2,12 @@
 import time
 import unicode
 import ./funnel { Group, Place, Tally }
+import ./manifest { Manifest }
 import ./query { Query }
 import ./report { safe, seconds, step_title }
 import ./segment { Row }
 import ./sessions { Session }
-import ./store { Manifest, Span, Store }
+import ./store { Span, Store }
 
 const max_consoles_named = 5
 

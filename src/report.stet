@@ -4,9 +4,10 @@ import time
 import unicode
 import ./comparison { Comparison, GroupKey, Label, Timing }
 import ./funnel { Counts }
+import ./manifest { Manifest }
 import ./plan { Plan }
 import ./query { Query }
-import ./store { Manifest, Store }
+import ./store { Store }
 import ./values { no_value }
 
 // A row for each step: how many finished sessions reached it, how many of those got no further, and

@@ -3,8 +3,9 @@
 import crc
 import io
 import ./blocks { Handle }
+import ./manifest { SavedQuery }
 import ./sessions { Session }
-import ./store { SavedQuery, Store }
+import ./store { Store }
 
 pub type SessionLog {
   handle: Handle,

@@ -5,138 +5,13 @@
 //
 // Writers take turns by a lock. Readers take none, since nothing that a manifest names is ever
 // written over. It can only be removed, and a file that's open can still be read after that.
-import bytes { Bytes }
 import file_trees
 import io
 import ./blocks { Handle }
-import ./event { Event, Name }
-import ./query { Query }
+import ./event { Name }
+import ./manifest { Manifest }
+import ./refusal { Refused }
 import ./segment { Row, Segment, Summary }
-import ./sessions { Splitter }
-
-// The command can't be done, and has changed nothing.
-pub data Refused { reason: Text }
-
-pub data ConsoleState {
-  name: Name,
-  clock: Moment,  // It has no more events to come before this time.
-  // The digests of the batches that gave it an event at the time of its last one. The clock refuses
-  // a second copy of any older batch.
-  receipts: List<[u8; 32]> = [],
-  // A seal has moved the clock past those batches too, so their receipts don't count for now.
-  are_receipts_sealed: Bool = false,
-  // Those among the events before this id have no receipts, since an older release's seal erased
-  // them.
-  receipts_from: Size = 0,
-}
-
-pub fn ConsoleState.has_receipt(self, digest: [u8; 32]) -> Bool {
-  not @are_receipts_sealed and @receipts.has(digest)
-}
-
-pub fn ConsoleState.record_event(edit self, time: Moment) {
-  proved require time >= @clock
-  claim @clock == time
-
-  if time > @clock or @are_receipts_sealed {
-    @clock = time
-    @receipts.clear()
-    @are_receipts_sealed = false
-    @receipts_from = 0
-  }
-}
-
-pub fn ConsoleState.seal(edit self, until: Moment) {
-  // A seal never moves a clock back.
-  claim @clock == max(old @clock, until)
-
-  if until > @clock {
-    @clock = until
-    @are_receipts_sealed = true
-  }
-}
-
-pub fn ConsoleState.unseal(edit self, last_event: Moment, next_id: Size) {
-  @clock = last_event
-  @are_receipts_sealed = false
-  if @receipts.is_empty() { @receipts_from = next_id }
-}
-
-pub data SavedQuery {
-  query: Query,
-  log_file: Size,      // holds the finished sessions
-  log_size: Size = 0,  // Any bytes past this weren't committed.
-  next_id: Size = 0,   // the first event that it hasn't seen
-  splitter: Splitter = Splitter.new(),
-  // None until a run records it, which the first release's runs didn't.
-  log_checksum: u32? = none,
-}
-
-pub data Manifest {
-  segment_size: Size,
-  next_file: Size = 1,
-  consoles: List<ConsoleState> = [],  // A console's number is its position here.
-  segments: List<Summary> = [],       // in the order of their ids, with no gaps
-  queries: Map<Name, SavedQuery> = Map(),
-}
-
-Manifest is Bytes { is_saved = true }
-
-pub fn Manifest.event_count(self) -> Size { @segments.last()?.end_id() else 0 }
-
-// The segments that have this event or later ones.
-pub fn Manifest.segments_from(self, id: Size) -> [Summary] {
-  @segments[@segments.partition_point(summary => summary.end_id() <= id)..]
-}
-
-pub fn Manifest.query(self, name: Name) -> SavedQuery {
-  @queries.get(name) else fail Refused { reason: "there's no query named {name}" }
-}
-
-pub fn Manifest.event(self, row: Row) -> Event {
-  Event { time: row.time, console: @consoles[row.console].name, kind: row.kind, fields: row.fields }
-}
-
-// The numbers of the consoles with these names, or of them all if there are no names.
-pub fn Manifest.select_consoles(self, names: [Text]) -> Set<Size> {
-  claim if succeeds {
-    every number, console in @consoles {
-      result.has(number) == (names.is_empty() or names.has(console.name))
-    }
-  }
-
-  var numbers = Set<Size>()
-  for number, console in @consoles {
-    if names.is_empty() or names.has(console.name) { numbers.add(number) }
-  }
-
-  for name in names {
-    if not @consoles.any(console => console.name == name) {
-      fail Refused { reason: "there's no console named {name}" }
-    }
-  }
-
-  numbers
-}
-
-fn Manifest.files(self) -> Set<Size> {
-  Set.of(@segments.map(summary => summary.file) + @queries.map((_, saved) => saved.log_file))
-}
-
-// The files of the last segments, which a later `add` may merge into one of its own. It never makes
-// one that's over the segment size in that way, and each is at least twice the next, so they're
-// few.
-fn Manifest.mergeable_files(self) -> List<Size> {
-  var files = List<Size>(), weight = 0
-  for summary in reverse @segments {
-    weight += summary.weight
-    if weight >= @segment_size { break }
-
-    files.push(summary.file)
-  }
-
-  files
-}
 
 // A store as of one manifest.
 pub type Store {

@@ -1,0 +1,47 @@
+// What a store knows of one console: its clock, and the batches that it could be sent again.
+import ./event { Name }
+
+pub data ConsoleState {
+  name: Name,
+  clock: Moment,  // It has no more events to come before this time.
+  // The digests of the batches that gave it an event at the time of its last one. The clock refuses
+  // a second copy of any older batch.
+  receipts: List<[u8; 32]> = [],
+  // A seal has moved the clock past those batches too, so their receipts don't count for now.
+  are_receipts_sealed: Bool = false,
+  // Those among the events before this id have no receipts, since an older release's seal erased
+  // them.
+  receipts_from: Size = 0,
+}
+
+pub fn ConsoleState.has_receipt(self, digest: [u8; 32]) -> Bool {
+  not @are_receipts_sealed and @receipts.has(digest)
+}
+
+pub fn ConsoleState.record_event(edit self, time: Moment) {
+  proved require time >= @clock
+  claim @clock == time
+
+  if time > @clock or @are_receipts_sealed {
+    @clock = time
+    @receipts.clear()
+    @are_receipts_sealed = false
+    @receipts_from = 0
+  }
+}
+
+pub fn ConsoleState.seal(edit self, until: Moment) {
+  // A seal never moves a clock back.
+  claim @clock == max(old @clock, until)
+
+  if until > @clock {
+    @clock = until
+    @are_receipts_sealed = true
+  }
+}
+
+pub fn ConsoleState.unseal(edit self, last_event: Moment, next_id: Size) {
+  @clock = last_event
+  @are_receipts_sealed = false
+  if @receipts.is_empty() { @receipts_from = next_id }
+}

@@ -1,0 +1,2 @@
+// The command can't be done, and has changed nothing.
+pub data Refused { reason: Text }
