@@ -8,6 +8,7 @@ import ./event { Event, Name }
 import ./executor
 import ./manifest { Manifest }
 import ./refusal { Refused }
+import ./scratch
 import ./segment { Row }
 import ./store { Store }
 
@@ -26,7 +27,7 @@ pub type Added = events(Size) | repeated
 pub fn receive(folder: io.Folder, take input: io.Reader) -> io.Reader {
   if input.size() is not none { return input }
 
-  file = store.create_scratch(folder)
+  file = scratch.create(folder)
 
   // Reading the copy drops one byte-order mark and each CR LF, which gives exactly these lines.
   var buffer = copy "\u{feff}".bytes, line_number = 0

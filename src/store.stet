@@ -3,14 +3,16 @@
 // manifest. So each command takes effect whole or not at all, and there's nothing to repair after a
 // crash. The folder stays open throughout a command, since its name may come to mean another store.
 //
-// Writers take turns by a lock. Readers take none, since nothing that a manifest names is ever
-// written over. It can only be removed, and a file that's open can still be read after that.
+// Writers take turns by a lock. Readers take none, and store_reading.stet says how.
+part store_reading
+
 import file_trees
 import io
 import ./blocks { Handle }
 import ./event { Name }
 import ./manifest { Manifest }
 import ./refusal { Refused }
+import ./scratch
 import ./segment { Row, Segment, Summary }
 
 // A store as of one manifest.
@@ -47,51 +49,6 @@ pub fn find(path: Path, may_edit: Bool) -> io.Folder {
   folder
 }
 
-const scratch_prefix = ".scratch-"
-
-// Makes a file that has no name, on the store's disk. It needs no lock.
-pub fn create_scratch(folder: io.Folder) -> io.File {
-  name = "{scratch_prefix}{Random.below(1 << 62)}"
-  file = folder.create_new(name, replacing: none, mode: 0o600)
-  folder.remove(name, durable: false)
-  file
-}
-
-// A command that's killed in `create_scratch` leaves an empty file. A live one doesn't need the
-// name.
-fn remove_scratch(folder: io.Folder) {
-  for name in folder.list_names() {
-    if name.starts_with(scratch_prefix) { folder.remove(name, durable: false) }
-  }
-}
-
-// The store as it is now. Its events, and this query's sessions, can be read whatever is written
-// later.
-pub fn open_to_read(folder: io.Folder, query: Name? = none) -> Store {
-  loop {
-    var store = Store { folder, manifest: read_manifest(folder) }
-    var files = store.manifest.mergeable_files()
-    if query is some(name) { files.push(store.manifest.query(name).log_file) }
-
-    // If a writer got to one first, there's a newer manifest to begin again with.
-    if files.all(number => store.hold(number)) { return store }
-  }
-}
-
-// Returns false if it has been removed. One that's simply lost is reported if it's ever needed.
-fn Store.hold(edit self, number: Size) -> Bool {
-  @held[number] = @folder.open(file_name(number)) catch io.Error { reason: :missing, .. } {
-    return not @has_removed(number)
-  }
-
-  true
-}
-
-// Whether a writer has given this file up since the store was opened.
-pub fn Store.has_removed(self, number: Size) -> Bool {
-  not read_manifest(@folder).files().has(number)
-}
-
 // Lets `work` change the store, and commits that unless it fails.
 pub fn change<R: Owned, E>(folder: io.Folder, work: fn(edit Store) -> R fails E) -> R {
   // Other writers are waiting for the lock, so this mustn't wait for its output to be read.
@@ -100,7 +57,7 @@ pub fn change<R: Owned, E>(folder: io.Folder, work: fn(edit Store) -> R fails E)
   _lock = folder.lock()
   var store = Store { folder, manifest: read_manifest(folder) }
   store.check_manifest_fits()
-  remove_scratch(folder)
+  scratch.remove_leftovers(folder)
 
   first_new = store.manifest.next_file
   store.remove_files(number => number >= first_new)
