@@ -311,14 +311,13 @@ fn Batch.finish(
 }
 
 // Writes a segment, which takes in the last ones if they're not much larger. So many small batches
-// make few files, and each event is rewritten a logarithmic number of times. Readers count on
-// its limit, in `Manifest.mergeable_files`.
+// make few files, and each event is rewritten a logarithmic number of times.
 fn Batch.flush(edit self, edit store: Store) {
   if @rows.is_empty() { return }
 
-  while store.manifest.segments.last() is some(last)
-      and last.weight < 2 * @weight
-      and last.weight + @weight <= store.manifest.segment_size {
+  for last in store.manifest.mergeable_segments(@weight).reversed() {
+    if last.weight >= 2 * @weight { break }
+
     var rows = store.segment(last).rows()
     rows.append(replace(edit @rows, []))
     @rows = rows

@@ -68,17 +68,14 @@ pub fn Manifest.files(self) -> Set<Size> {
   Set.of(@segments.map(summary => summary.file) + @queries.map((_, saved) => saved.log_file))
 }
 
-// The files of the last segments, which a later `add` may merge into one of its own. It never makes
-// one that's over the segment size in that way, and each is at least twice the next, so they're
-// few.
-pub fn Manifest.mergeable_files(self) -> List<Size> {
-  var files = List<Size>(), weight = 0
-  for summary in reverse @segments {
+// The last segments, as many as fit in one together with new events of this weight. `add` merges no
+// others away. More weight never gives more of them, so a reader asks with the least.
+pub fn Manifest.mergeable_segments(self, added_weight: Size) -> [Summary] {
+  var weight = added_weight
+  for at, summary in reverse @segments {
     weight += summary.weight
-    if weight >= @segment_size { break }
-
-    files.push(summary.file)
+    if weight > @segment_size { return @segments[at + 1..] }
   }
 
-  files
+  @segments
 }

@@ -8,7 +8,9 @@ part of store
 pub fn open_to_read(folder: io.Folder, query: Name? = none) -> Store {
   loop {
     var store = Store { folder, manifest: read_manifest(folder) }
-    var files = store.manifest.mergeable_files()
+
+    // Each of these segments is at least twice the next, so they're few.
+    var files = store.manifest.mergeable_segments(added_weight: 1).map(summary => summary.file)
     if query is some(name) { files.push(store.manifest.query(name).log_file) }
 
     // If a writer got to one first, there's a newer manifest to begin again with.
