@@ -6,8 +6,8 @@ import ./manifest { Manifest }
 import ./query { Query }
 import ./report { safe, seconds, step_title }
 import ./segment { Row }
-import ./sessions { Session }
-import ./store { Span, Store }
+import ./sessions { Session, Span }
+import ./store { Store }
 
 const max_consoles_named = 5
 
@@ -99,13 +99,8 @@ fn example(manifest: Manifest, session: Session, told: Story, events: Map<Size, 
 
 // A session's events, apart from the one that ended it.
 fn heard_span(manifest: Manifest, session: Session) -> Span {
-  until = match session.ending {
-    some(:restarted(mark) | :ended(mark)) => mark.id
-    some(:idle(mark)) => mark.id + 1
-    none => manifest.event_count()
-  }
-
-  Span { console: session.console, from: session.first.id, until }
+  span = session.span(manifest.event_count())
+  if session.ending is some(:ended(end)) { Span { ..span, until: end.id } } else { span }
 }
 
 fn story(session: Session, last_heard: Size?) -> Story {

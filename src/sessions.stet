@@ -25,14 +25,20 @@ pub data Session {
 
 pub Session is Bytes
 
-// Its own events are those of its console from its first up to this id, which is left out.
-// `next_id` is the first event that its query hasn't seen.
-pub fn Session.end_id(self, next_id: Size) -> Size {
-  match @ending {
+// One console's events among the ids `from..until`.
+pub data Span { console: Size, from: Size, until: Size }
+
+pub fn Span.has(self, id: Size) -> Bool { @from <= id < @until }
+
+// Its own events. `next_id` is the first event that its query hasn't seen.
+pub fn Session.span(self, next_id: Size) -> Span {
+  until = match @ending {
     some(:restarted(mark)) => mark.id
     some(:ended(mark) | :idle(mark)) => mark.id + 1
     none => next_id
   }
+
+  Span { console: @console, from: @first.id, until }
 }
 
 // Whether the silence that finished it would be too short, if its console's clock went back to

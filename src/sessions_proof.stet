@@ -74,7 +74,7 @@ proof fn session_stays(session: Session, query: Query, past: History, later: His
   claim is_session(session, query, later, first)
 
   prove every last in first..past.events.size {
-    if spans(session, query, past, first, last) { is_session(session, query, later, first) }
+    if runs_between(session, query, past, first, last) { is_session(session, query, later, first) }
   } by {
     boundaries_stay(query, past, later)
     prove later.events[first..last + 1] == past.events[first..last + 1]

@@ -71,12 +71,12 @@ spec fn boundary_after(query: Query, past: History, at: Int) -> Ending? {
 spec fn is_session(session: Session, query: Query, past: History, first: Int) -> Bool {
   opaque
 
-  any last in first..past.events.size { spans(session, query, past, first, last) }
+  any last in first..past.events.size { runs_between(session, query, past, first, last) }
 }
 
 // The session runs to its first boundary, and is pending just if it has met none. Its own events
 // are in order, and its chain is the furthest valid one among them.
-spec fn spans(session: Session, query: Query, past: History, first: Int, last: Int) -> Bool {
+spec fn runs_between(session: Session, query: Query, past: History, first: Int, last: Int) -> Bool {
   0 <= first <= last < past.events.size
     and session.console == past.console
     and session.first == past.events[first].sighting.mark
@@ -148,8 +148,8 @@ pub proof fn clock_can_go_back(splitter: Splitter, query: Query, past: Past, clo
   earlier_agrees(splitter.open.get(past.history.console), past.saved, query, past.history, clock)
 }
 
-// Of its console's events, those from a session's first id up to its `end_id` are just its own. So
-// they leave out the start that restarts it, and any event between sessions.
+// Of its console's events, those in a session's span are just its own. So they leave out the start
+// that restarts it, and any event between sessions.
 pub proof fn ids_cover_own_events(
   session: Session,
   query: Query,
@@ -158,10 +158,11 @@ pub proof fn ids_cover_own_events(
   last: Int,
   next_id: Size,
 ) {
-  require spans(session, query, past, first, last)
+  require runs_between(session, query, past, first, last)
   require attempts.is_in_order(sightings(past.events))
   require every event in past.events { event.sighting.mark.id < next_id }
+  claim session.span(next_id).console == past.console
   claim every at, event in past.events {
-    (session.first.id <= event.sighting.mark.id < session.end_id(next_id)) == (first <= at <= last)
+    session.span(next_id).has(event.sighting.mark.id) == (first <= at <= last)
   }
 }

@@ -14,6 +14,7 @@ import ./manifest { Manifest }
 import ./refusal { Refused }
 import ./scratch
 import ./segment { Row, Segment, Summary }
+import ./sessions { Span }
 
 // A store as of one manifest.
 pub type Store {
@@ -184,9 +185,6 @@ pub fn Store.last_times(self, consoles: Set<Size>) -> Map<Size, Moment> {
 
   found
 }
-
-// One console's events among the ids `from..until`.
-pub data Span { console: Size, from: Size, until: Size }
 
 // The id of the last event in each span that has any.
 pub fn Store.last_events(self, spans: [Span]) -> Map<Span, Size> {

@@ -2,7 +2,7 @@
 // in the stored events each time, so any field can be asked about any session.
 import ./event { Name }
 import ./query
-import ./sessions { Session }
+import ./sessions { Session, Span }
 import ./store { Store }
 
 // Normalized JSON, or none for a session that has no such value.
@@ -28,9 +28,8 @@ pub Field is FromText {
   }
 }
 
-// One session, whose events are those of its console with ids in `from..until`. It has a value for
-// each field.
-type Entry { from: Size, until: Size, values: List<Value> } where from < until
+// One session's events, and its value for each field.
+type Entry { span: Span, values: List<Value> } where span.from < span.until
 
 // Finds some fields' values for some sessions. Add the sessions, and then search the store.
 pub type Finder { fields: List<Field>, by_console: List<List<Entry>> = [] }
@@ -42,7 +41,7 @@ pub type Finder { fields: List<Field>, by_console: List<List<Entry>> = [] }
 // They're in order, and no event is in two of them.
 spec fn are_apart(entries: [Entry]) -> Bool {
   every j in 0..entries.size {
-    every i in 0..j { entries[i].until <= entries[j].from }
+    every i in 0..j { entries[i].span.until <= entries[j].span.from }
   }
 }
 
@@ -51,19 +50,14 @@ pub fn Finder.new(fields: [Field]) -> Finder { Finder { fields } }
 // `next_id` is the first event that the session's query hasn't seen.
 pub fn Finder.add(edit self, session: Session, next_id: Size) {
   claim @by_console[session.console].last() is some(added)
-    and added.from == session.first.id
-    and added.until == session.end_id(next_id)
+    and added.span == session.span(next_id)
     and added.values.all(value => value is none)
 
-  entry = Entry {
-    from: session.first.id,
-    until: session.end_id(next_id),
-    values: List.filled(@fields.size, none),
-  }
+  entry = Entry { span: session.span(next_id), values: List.filled(@fields.size, none) }
 
   @by_console.grow_to(session.console + 1, [])
   edit entries = @by_console[session.console]
-  if entries.last() is some(last) and entry.from < last.until {
+  if entries.last() is some(last) and entry.span.from < last.span.until {
     panic("a console's sessions are saved in order")
   }
 
@@ -72,8 +66,8 @@ pub fn Finder.add(edit self, session: Session, next_id: Size) {
 
 // Reads only the indexes of the fields' kinds, in the segments that the sessions stretch over.
 pub fn Finder.search(edit self, store: Store) {
-  from = @by_console.filter_map(entries => entries.first()?.from).min() else return
-  until = @by_console.filter_map(entries => entries.last()?.until).max() else return
+  from = @by_console.filter_map(entries => entries.first()?.span.from).min() else return
+  until = @by_console.filter_map(entries => entries.last()?.span.until).max() else return
   for summary in store.manifest.segments_from(from) {
     if summary.first_id >= until { break }
 
@@ -95,10 +89,8 @@ fn Finder.observe(edit self, console: Size, id: Size, kind: Str, stored: Str) {
   claim every number, entries in old @by_console {
     every at, before in entries {
       after = @by_console[number][at]
-      if number == console and before.from <= id < before.until {
-        after.from == before.from
-          and after.until == before.until
-          and has_filled(before.values, after.values, @fields, kind, stored)
+      if number == console and before.span.has(id) {
+        after.span == before.span and has_filled(before.values, after.values, @fields, kind, stored)
       } else {
         after == before
       }
@@ -139,10 +131,10 @@ spec fn has_filled(
 // The position of the session that one of this console's events belongs to.
 fn find_owner(entries: [Entry], id: Size) -> Size? {
   proved require are_apart(entries)
-  claim every at, entry in entries { (result == at) == (entry.from <= id < entry.until) }
+  claim every at, entry in entries { (result == at) == entry.span.has(id) }
 
-  at = entries.partition_point(entry => entry.until <= id)
-  if entries.get(at) is some(entry) and entry.from <= id { at } else { none }
+  at = entries.partition_point(entry => entry.span.until <= id)
+  if entries.get(at) is some(entry) and entry.span.from <= id { at } else { none }
 }
 
 fn value_in(stored: Str, name: Str) -> Value {
