@@ -3,9 +3,11 @@
 import io
 import sha256
 import time
+import ./attempts { Mark }
 import ./console_state { ConsoleState }
 import ./event { Event, Name }
 import ./executor
+import ./lookup
 import ./manifest { Manifest }
 import ./refusal { Refused }
 import ./scratch
@@ -135,14 +137,14 @@ fn repeats_without_receipt(store: Store, before: Manifest, consoles: Set<Size>) 
   if consoles.is_empty() or not is_in_doubt { return false }
 
   first_id = before.event_count()
-  ids = store.find_ids((id, number, moment) => {
+  ids = lookup.all_ids_where(store, (number, Mark { id, time: moment }) => {
     console = before.consoles[number]
     id >= first_id
       or (id < console.receipts_from and moment == console.clock and consoles.has(number))
   })
 
   // Searching text takes linear time. A blank line stands for the events that were left out.
-  rows = store.find_rows(ids)
+  rows = lookup.rows_by_id(store, ids)
   var stored = "\n", added = "\n"
   for id in ids {
     edit text = if id < first_id { stored } else { added }
@@ -206,7 +208,7 @@ pub fn unseal(edit store: Store, console_names: [Text]) {
     }
   }
 
-  var clocks = store.last_times(store.manifest.select_consoles(console_names))
+  var clocks = lookup.last_time_per_console(store, store.manifest.select_consoles(console_names))
   clocks.retain((number, clock) => clock < store.manifest.consoles[number].clock)
   executor.check_none_reopens(store, clocks)
 

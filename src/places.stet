@@ -2,6 +2,7 @@
 import time
 import unicode
 import ./funnel { Group, Place, Tally }
+import ./lookup
 import ./manifest { Manifest }
 import ./query { Query }
 import ./report { safe, seconds, step_title }
@@ -27,7 +28,8 @@ pub fn describe(store: Store, query: Query, tally: Tally) -> Text {
 
   // The examples' events are read together, since most of them share a few indexes.
   examples = tally.places.values().flat_map(group => group.examples())
-  last_heard = store.last_events(examples.map(session => heard_span(store.manifest, session)))
+  last_heard =
+    lookup.last_id_per_span(store, examples.map(session => heard_span(store.manifest, session)))
   stories = Map.of(
     examples,
     session => (
@@ -35,7 +37,7 @@ pub fn describe(store: Store, query: Query, tally: Tally) -> Text {
       story(session, last_heard.get(heard_span(store.manifest, session))),
     ),
   )
-  events = store.find_rows(stories.values().flat_map(told => told.keys()))
+  events = lookup.rows_by_id(store, stories.values().flat_map(told => told.keys()))
 
   var out = ""
   for place in places {

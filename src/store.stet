@@ -14,7 +14,6 @@ import ./manifest { Manifest }
 import ./refusal { Refused }
 import ./scratch
 import ./segment { Row, Segment, Summary }
-import ./sessions { Span }
 
 // A store as of one manifest.
 pub type Store {
@@ -141,69 +140,4 @@ pub fn Store.add_file(edit self, contents: [u8]) -> Size {
 
 pub fn Store.segment(self, summary: Summary) -> Segment {
   Segment.open(@open_file(summary.file), summary)
-}
-
-// The ids of the events that pass a test of their id, console and time.
-pub fn Store.find_ids(self, is_wanted: fn(Size, Size, Moment) -> Bool) -> List<Size> {
-  var ids = List<Size>()
-  for summary in @manifest.segments {
-    timeline = @segment(summary).timeline()
-    for at, console in timeline.consoles {
-      id = summary.first_id + at
-      if is_wanted(id, console, timeline.times[at]) { ids.push(id) }
-    }
-  }
-
-  ids
-}
-
-// Reads the events with these ids.
-pub fn Store.find_rows(self, ids: [Size]) -> Map<Size, Row> {
-  var rows = Map<Size, Row>()
-  for summary, wanted in ids.group_by(id => @manifest.segments_from(id)[0]) {
-    for id, row in @segment(summary).find_rows(wanted) { rows[id] = row }
-  }
-
-  rows
-}
-
-// The time of each of these consoles' last events. It reads only as far back as it has to.
-pub fn Store.last_times(self, consoles: Set<Size>) -> Map<Size, Moment> {
-  claim if succeeds {
-    every console, _ in result { consoles.has(console) }
-  }
-
-  var found = Map<Size, Moment>()
-  for summary in reverse @manifest.segments {
-    if found.size == consoles.size { break }
-
-    timeline = @segment(summary).timeline()
-    for at, console in reverse timeline.consoles {
-      if consoles.has(console) and not found.has(console) { found[console] = timeline.times[at] }
-    }
-  }
-
-  found
-}
-
-// The id of the last event in each span that has any.
-pub fn Store.last_events(self, spans: [Span]) -> Map<Span, Size> {
-  var found = Map<Span, Size>()
-  for summary in reverse @manifest.segments {
-    wanted = spans.filter(
-      span => span.from < summary.end_id() and summary.first_id < span.until and not found.has(span)
-    )
-    if wanted.is_empty() { continue }
-
-    consoles = @segment(summary).timeline().consoles
-    for span in wanted {
-      first = max(span.from - summary.first_id, 0)
-      part = consoles[first..min(span.until - summary.first_id, consoles.size)]
-      if part.find_last_where(console => console == span.console) is some(at) {
-        found[span] = summary.first_id + first + at
-      }
-    }
-  }
-
-  found
 }
