@@ -45,3 +45,7 @@ pub fn ConsoleState.unseal(edit self, last_event: Moment, next_id: Size) {
   @are_receipts_sealed = false
   if @receipts.is_empty() { @receipts_from = next_id }
 }
+
+pub spec fn no_clock_goes_back(before: [ConsoleState], now: [ConsoleState]) -> Bool {
+  before.size <= now.size and every n, console in before { now[n].clock >= console.clock }
+}

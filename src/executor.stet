@@ -124,26 +124,6 @@ pub fn each_session<E>(store: Store, saved: SavedQuery, handle: fn(Session) fail
   for session in saved.splitter.pending() { handle(session) }
 }
 
-// Refuses to let consoles go back to these clocks if a saved session depends on a later one. New
-// events could then belong to it, and a finished session never changes.
-pub fn check_none_reopens(store: Store, clocks: Map<Size, Moment>) {
-  if clocks.is_empty() { return }
-
-  for name, saved in store.manifest.queries {
-    if saved.query.session.idle is none { continue }
-
-    each_session(store, saved, session => {
-      if clocks.get(session.console) is some(clock) and session.reopens_at(saved.query, clock) {
-        console = store.manifest.consoles[session.console].name
-        fail Refused {
-          reason: "{console} can't be unsealed, since the query {name} has saved a session that "
-            + "the seal finished; drop the query first",
-        }
-      }
-    })
-  }
-}
-
 // Passes on those that were chosen, in the same order, each with its values for these fields.
 pub fn each_chosen<E>(
   store: Store,

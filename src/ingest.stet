@@ -1,12 +1,11 @@
 // Adds events to a store. No event is accepted behind its console's clock, which is what lets a
-// query call a session finished. Only `unseal` moves a clock back.
+// query call a session finished.
 import io
 import sha256
 import time
 import ./attempts { Mark }
-import ./console_state { ConsoleState }
+import ./console_state { ConsoleState, no_clock_goes_back }
 import ./event { Event, Name }
-import ./executor
 import ./lookup
 import ./manifest { Manifest }
 import ./refusal { Refused }
@@ -155,67 +154,6 @@ fn repeats_without_receipt(store: Store, before: Manifest, consoles: Set<Size>) 
   stored.contains(added)
 }
 
-// Records that these consoles have no more events to come before `until`. That's the only way to
-// learn that a board has hung, since it sends nothing.
-pub fn seal(edit store: Store, console_names: [Text], until: Moment, now: Moment) {
-  claim no_clock_goes_back(old store.manifest.consoles, store.manifest.consoles)
-
-  // It promises no more than it was told to, which would finish sessions that are still open.
-  claim every n, console in old store.manifest.consoles {
-    store.manifest.consoles[n].clock <= max(console.clock, until)
-  }
-
-  // A seal of every console works unless it's in the future, and one that's refused changes
-  // nothing.
-  claim if console_names.is_empty() and until <= now {
-    succeeds and every console in store.manifest.consoles { console.clock >= until }
-  }
-
-  claim if fails { identical(store.manifest, old store.manifest) }
-
-  if until > now {
-    fail Refused { reason: "{time.format(until)} is in the future" }
-  }
-
-  for number in store.manifest.select_consoles(console_names) {
-    store.manifest.consoles[number].seal(until)
-  }
-}
-
-// Moves these consoles' clocks back to their last events.
-pub fn unseal(edit store: Store, console_names: [Text]) {
-  // It changes no event and no query, and one that's refused changes nothing.
-  claim never uses files except [files.read]
-  claim identical(store.manifest, Manifest {
-    ..old store.manifest,
-    consoles: store.manifest.consoles,
-  })
-
-  claim if fails { identical(store.manifest, old store.manifest) }
-
-  // It leaves the other consoles alone, moves no clock forward, and forgets no batch. It puts
-  // batches in doubt only where the receipts are gone already.
-  claim store.manifest.consoles.size == (old store.manifest.consoles).size
-  claim every n, before in old store.manifest.consoles {
-    after = store.manifest.consoles[n]
-    if console_names.is_empty() or console_names.has(before.name) {
-      after.name == before.name
-        and after.clock <= before.clock
-        and after.receipts == before.receipts
-        and (after.receipts_from == before.receipts_from or before.receipts.is_empty())
-    } else {
-      after == before
-    }
-  }
-
-  var clocks = lookup.last_time_per_console(store, store.manifest.select_consoles(console_names))
-  clocks.retain((number, clock) => clock < store.manifest.consoles[number].clock)
-  executor.check_none_reopens(store, clocks)
-
-  next_id = store.manifest.event_count()
-  for number, clock in clocks { store.manifest.consoles[number].unseal(clock, next_id) }
-}
-
 fn parse_line(line: [u8], line_number: Int) -> Event {
   Event.parse(line) catch e { fail line_refusal(line_number, e.public_message()) }
 }
@@ -249,10 +187,6 @@ spec fn keeps_time(rows: [Row], before: [ConsoleState], now: [ConsoleState]) -> 
         rows[i].console != rows[j].console or rows[i].time <= rows[j].time
       }
     }
-}
-
-spec fn no_clock_goes_back(before: [ConsoleState], now: [ConsoleState]) -> Bool {
-  before.size <= now.size and every n, console in before { now[n].clock >= console.clock }
 }
 
 fn Batch.new(store: Store) -> Batch {

@@ -15,6 +15,7 @@ import ./places
 import ./query { Query }
 import ./refusal { Refused }
 import ./report
+import ./seals
 import ./store
 
 // A command looks its store's name up once, and reaches every file through that open folder. So it
@@ -124,9 +125,9 @@ fn execute(path: Path, command: Command) {
     :add(file) => add_events(folder, file?.path())
     :seal(until, options) => store.change(
       folder,
-      (edit db) => ingest.seal(edit db, options.console, until.moment, Clock.now()),
+      (edit db) => seals.seal(edit db, options.console, until.moment, Clock.now()),
     )
-    :unseal(options) => store.change(folder, (edit db) => ingest.unseal(edit db, options.console))
+    :unseal(options) => store.change(folder, (edit db) => seals.unseal(edit db, options.console))
     :define(name, file) => define_query(folder, name, file?.path())
     :run(name, options, filters) => run_query(folder, name, filters, options.examples)
     :compare(name, options, filters) => compare_groups(folder, name, filters, options.keys)
