@@ -4,13 +4,9 @@ import ./event { Name }
 pub data ConsoleState {
   name: Name,
   clock: Moment,  // It has no more events to come before this time.
-  // The digests of the batches that gave it an event at the time of its last one. The clock refuses
-  // a second copy of any older batch.
+  // retry.stet explains the rest.
   receipts: List<[u8; 32]> = [],
-  // A seal has moved the clock past those batches too, so their receipts don't count for now.
   are_receipts_sealed: Bool = false,
-  // Those among the events before this id have no receipts, since an older release's seal erased
-  // them.
   receipts_from: Size = 0,
 }
 

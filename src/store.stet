@@ -75,6 +75,10 @@ pub fn change<R: Owned, E>(folder: io.Folder, work: fn(edit Store) -> R fails E)
   answer
 }
 
+// A copy on which to try a change. The files that it writes are removed when the command ends,
+// unless the store takes the draft's manifest as its own.
+pub fn Store.draft(self) -> Store { Store { folder: @folder, manifest: @manifest } }
+
 fn read_manifest(folder: io.Folder) -> Manifest {
   blocks.read_at<Manifest>(folder.open("manifest"), 0, expected: none)
 }
