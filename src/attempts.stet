@@ -1,7 +1,7 @@
 // Finds how far one session got. It sees each event once, and keeps the attempts that could still
 // matter.
 // attempts_proof.stet says what a valid attempt is, and proves that the furthest one is found.
-part attempts_proof
+part attempts_proof, attempts_v1
 
 import bytes { Bytes }
 import ./query { Limit }
@@ -30,39 +30,31 @@ pub type Tracker {
   // before it, since a later start that draws level has more time left, and can do whatever its
   // rival can.
   live: List<Chain> = [],
-  // The attempt that was best when an event last disqualified them all, or at an upgrade.
-  stopped: List<Mark> = [],
+  // The attempt that was best at some earlier event. It's brought up to date before `live` is
+  // cleared, so that a disqualified attempt keeps its steps.
+  earlier_best: List<Mark> = [],
   // The first obstacle after the end of the best attempt.
   pub readonly obstacle: Obstacle? = none,
 }
 
 pub Tracker is Bytes {
+  earlier_best as "stopped"
   version = 2
 
   fn upgrade(take old: TrackerV1) -> Tracker { old.upgraded() }
-}
-
-// Earlier releases saved a chain for each step, even if it was just the beginning of the next one.
-type TrackerV1 { live: List<Chain> = [], best: List<Mark> = [], obstacle: Obstacle? = none }
-  claim every step, chain in @live { chain.size == step + 1 }
-
-pub TrackerV1 is Bytes
-
-// Keeps only the longest chain of each start.
-fn TrackerV1.upgraded(take self) -> Tracker {
-  TrackerV1 { live: chains, best, obstacle } = take self
-  var live = chains
-  live.reverse()
-  live.dedup_by(chain => chain[0].id)
-  live.reverse()
-  Tracker { live, stopped: best, obstacle }
 }
 
 pub fn Tracker.new() -> Tracker { Tracker {} }
 
 // The attempt that got furthest. Of several, it's the one that started last.
 pub fn Tracker.best(self) -> [Mark] {
-  if @live.last() is some(leader) and leader.size >= @stopped.size { leader } else { @stopped }
+  if @best_if_live() is some(chain) { chain } else { @earlier_best }
+}
+
+// None if the best attempt has been disqualified, or there's been none.
+fn Tracker.best_if_live(self) -> read Chain? {
+  leader = try @live.last()
+  if leader.size >= @earlier_best.size { leader } else { none }
 }
 
 pub fn Tracker.observe(edit self, sighting: Sighting, limit: Limit) {
@@ -70,7 +62,7 @@ pub fn Tracker.observe(edit self, sighting: Sighting, limit: Limit) {
 
   mark = sighting.mark
   if sighting.disqualifier is some(pattern) {
-    if @live.last() is some(leader) and leader.size >= @stopped.size { @stopped = leader }
+    if @best_if_live() is some(chain) { @earlier_best = chain }
     @live.clear()
     @note(:disqualified(pattern, mark))
     return
@@ -78,25 +70,30 @@ pub fn Tracker.observe(edit self, sighting: Sighting, limit: Limit) {
 
   if sighting.steps.is_empty() { return }
 
-  // This is forgotten again if the event takes an attempt as far as the best one, or further.
-  reached = @best().size
-  if sighting.steps.has(reached) { @note(:late(mark)) }
+  @advance(sighting, limit)
+  if @best().last() == mark {
+    @obstacle = none  // Nothing has come after the best attempt yet.
+  } else if sighting.steps.has(@best().size) {
+    @note(:late(mark))  // It's the best attempt's next step, and yet wasn't taken.
+  }
+}
 
+// Offers the event to each live attempt, and begins a new one if it's the first step.
+fn Tracker.advance(edit self, sighting: Sighting, limit: Limit) {
+  claim any offered: List<Chain> {
+    has_offered(old @live, offered, sighting, limit) and @live == without_overtaken(offered)
+  }
+
+  mark = sighting.mark
   for at, edit chain in @live {
     invariant every n, before in old @live {
       if n < at { has_advanced(before, @live[n], sighting, limit) } else { @live[n] == before }
     }
 
-    if sighting.steps.has(chain.size) and mark.time - chain[0].time <= limit {
-      chain.push(mark)
-      if chain.size >= reached { @obstacle = none }
-    }
+    if sighting.steps.has(chain.size) and mark.time - chain[0].time <= limit { chain.push(mark) }
   }
 
-  if sighting.steps.has(0) {
-    @live.insert(0, [mark])
-    if reached <= 1 { @obstacle = none }
-  }
+  if sighting.steps.has(0) { @live.insert(0, [mark]) }
 
   prove has_offered(old @live, @live, sighting, limit)
 
@@ -104,6 +101,7 @@ pub fn Tracker.observe(edit self, sighting: Sighting, limit: Limit) {
   @live.dedup_by(chain => chain.size)
 }
 
+// Only the first obstacle is kept.
 fn Tracker.note(edit self, obstacle: Obstacle) {
   if @obstacle is none { @obstacle = obstacle }
 }

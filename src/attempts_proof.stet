@@ -90,7 +90,7 @@ spec fn is_live(chain: [Mark], session: [Sighting], limit: Limit) -> Bool {
 
 // Every chain that the tracker holds is real.
 spec fn is_sound(tracker: Tracker, session: [Sighting], limit: Limit) -> Bool {
-  (tracker.stopped.is_empty() or is_attempt(tracker.stopped, session, limit))
+  (tracker.earlier_best.is_empty() or is_attempt(tracker.earlier_best, session, limit))
     and (every chain in tracker.live { is_live(chain, session, limit) })
     and is_ranked(tracker.live, 1)
 }
@@ -153,11 +153,11 @@ pub spec fn has_observed(before: Tracker, after: Tracker, next: Sighting, limit:
   opaque
 
   if next.disqualifier is not none {
-    after.live.is_empty() and after.stopped == before.best()
+    after.live.is_empty() and after.earlier_best == before.best()
   } else if next.steps.is_empty() {
-    after.live == before.live and after.stopped == before.stopped
+    after.live == before.live and after.earlier_best == before.earlier_best
   } else {
-    after.stopped == before.stopped and any offered: List<Chain> {
+    after.earlier_best == before.earlier_best and any offered: List<Chain> {
       has_offered(before.live, offered, next, limit) and after.live == without_overtaken(offered)
     }
   }
@@ -251,7 +251,7 @@ proof fn stays_covered(
     if next.disqualifier is none
         and has_offered(before.live, offered, next, limit)
         and after.live == without_overtaken(offered)
-        and after.stopped == before.stopped {
+        and after.earlier_best == before.earlier_best {
       after.best().size >= before.best().size
     }
   } by {
