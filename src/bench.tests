@@ -166,7 +166,8 @@ fn define_as_older_release(name: Str, question: Question) {
   _ = howfar("define {name}", Question { ..question, end: [] }.json())
   saved = read_file_bytes("db/manifest") else panic("there's a store")
   var manifest = bytes.try_decode<Manifest>(saved[12..]) else panic("it's sound")
-  manifest.queries[name].query = Query.parse(question.json())
+  without_starts = Query.parse(Question { ..question, start: [] }.json())
+  manifest.queries[name].query.session.end = without_starts.session.end
 
   var contents = List<u8>()
   blocks.append(edit contents, manifest)

@@ -12,9 +12,18 @@ const write_size = 65_536
 
 pub type Added = events(Size) | repeated
 
+pub fn receive_and_add(folder: io.Folder, take input: io.Reader) -> Added {
+  // `add` uses the reader up, and a closure can't give away what it captures. But it can empty an
+  // optional.
+  var received: io.Reader? = receive(folder, input)
+  store.change(folder, (edit db) => {
+    add(edit db, received.take() else panic("a change runs once"), Clock.now())
+  })
+}
+
 // Waits for all of a batch, before the store is locked. A stream may stay open for days, or come
 // from a command that needs the same store, so it's copied to a file first.
-pub fn receive(folder: io.Folder, take input: io.Reader) -> io.Reader {
+fn receive(folder: io.Folder, take input: io.Reader) -> io.Reader {
   if input.size() is not none { return input }
 
   file = scratch.create(folder)
@@ -40,7 +49,7 @@ pub fn receive(folder: io.Folder, take input: io.Reader) -> io.Reader {
 }
 
 // Adds every event of the input, or none of them.
-pub fn add(edit store: Store, take input: io.Reader, now: Moment) -> Added {
+fn add(edit store: Store, take input: io.Reader, now: Moment) -> Added {
   claim if succeeds {
     no_clock_goes_back(old store.manifest.consoles, store.manifest.consoles)
   }

@@ -1,7 +1,6 @@
 // The command line: howfar STORE COMMAND …
 import cli
 import io
-import json
 import system
 import ./blocks
 import ./choice { Choice, Condition }
@@ -10,13 +9,14 @@ import ./event { Name, Stamp }
 import ./executor
 import ./export
 import ./ingest
-import ./manifest { Manifest }
+import ./manifest { Manifest, SavedQuery }
 import ./places
 import ./query { Query }
 import ./refusal { Refused }
 import ./report
 import ./seals
-import ./store
+import ./session_log
+import ./store { Store }
 
 // A command looks its store's name up once, and reaches every file through that open folder. So it
 // never touches another store that's given the name meanwhile. Only its input is read by name.
@@ -141,11 +141,7 @@ fn execute(path: Path, command: Command) {
 }
 
 fn add_events(folder: io.Folder, file: Path?) {
-  var input: io.Reader? = ingest.receive(folder, io.reader_or_stdin(file))
-  added = store.change(folder, (edit db) => {
-    ingest.add(edit db, input.take() else panic("a change runs once"), Clock.now())
-  })
-
+  added = ingest.receive_and_add(folder, io.reader_or_stdin(file))
   io.write_stdout(match added {
     :events(count) => "added {count.with_noun("event", "events")}\n"
     :repeated => "these events are already stored\n"
@@ -153,17 +149,7 @@ fn add_events(folder: io.Folder, file: Path?) {
 }
 
 fn define_query(folder: io.Folder, name: Name, file: Path?) {
-  query = Query.parse(io.reader_or_stdin(file).read_all()) catch json.Error(e) {
-    fail Refused { reason: "bad query: {e.public_message()}" }
-  }
-
-  if query.session.clashing_kind() is some(kind) {
-    fail Refused {
-      reason: "bad query: the same {kind} event would both start and end a session, "
-        + "but a start already finishes the session before it",
-    }
-  }
-
+  query = Query.parse(io.reader_or_stdin(file).read_all())
   store.change(folder, (edit db) => executor.define(edit db, name, query))
 }
 
@@ -172,23 +158,30 @@ fn drop_query(folder: io.Folder, name: Name) {
   if not was_there { io.write_stdout("there was no such query\n") }
 }
 
-// The report is printed only once its sessions are durable.
 fn run_query(folder: io.Folder, name: Name, filters: Filters, max_examples: Size) {
-  io.write_stdout(store.change(folder, (edit db) => {
-    choice = filters.choice(db.manifest)
-    executor.catch_up(edit db, name)
-    saved = db.manifest.query(name)
+  catch_up_and_print(folder, name, filters, (db, saved, choice) => {
     tally = executor.tally(db, saved, choice, max_examples)
     report.overview(saved.query, tally.counts) + places.describe(db, saved.query, tally)
-  }))
+  })
 }
 
 fn compare_groups(folder: io.Folder, name: Name, filters: Filters, keys: [GroupKey]) {
+  catch_up_and_print(folder, name, filters, (db, saved, choice) => {
+    report.groups(saved.query, keys, executor.compare(db, saved, choice, keys))
+  })
+}
+
+// Brings a query up to date, and prints a report of it once its sessions are durable.
+fn catch_up_and_print<E>(
+  folder: io.Folder,
+  name: Name,
+  filters: Filters,
+  describe: fn(Store, SavedQuery, Choice) -> Text fails E,
+) {
   io.write_stdout(store.change(folder, (edit db) => {
     choice = filters.choice(db.manifest)
     executor.catch_up(edit db, name)
-    saved = db.manifest.query(name)
-    report.groups(saved.query, keys, executor.compare(db, saved, choice, keys))
+    describe(db, db.manifest.query(name), choice)
   }))
 }
 
@@ -210,13 +203,7 @@ fn explain_query(folder: io.Folder, name: Name) {
 fn check_store(folder: io.Folder) {
   db = store.open_to_read(folder)
   for summary in db.manifest.segments { _ = db.segment(summary).rows() }
-  for _, saved in db.manifest.queries {
-    // There may be too many logs to hold open, and one that's dropped meanwhile no longer matters.
-    executor.each_session(db, saved, _ => {}) catch io.Error(error) {
-      if not (error.reason is :missing and db.has_removed(saved.log_file)) { fail error }
-    }
-  }
-
+  for _, saved in db.manifest.queries { session_log.check(db, saved) }
   io.write_stdout("ok\n")
 }
 

@@ -2,6 +2,7 @@
 import json
 import time
 import ./event { Name, read_name }
+import ./refusal { Refused }
 
 // Matches the events of one kind that have these fields. The values are normalized JSON.
 pub data Pattern { kind: Name, fields: Map<Text, Text> = Map() }
@@ -17,8 +18,25 @@ pub data Boundaries {
 
 pub data Query { session: Boundaries, steps: Steps, within: Limit, disqualify: List<Pattern> = [] }
 
-// Fails with a json.Error that says where the mistake is.
+// Makes every check of a new query. A saved one isn't parsed again, so it runs whatever these say.
 pub fn Query.parse(source: [u8]) -> Query {
+  query = read_query(source) catch e { fail bad_query(e.public_message()) }
+
+  // This check is apart from those in `read_query` since a json.Error can't name the kind.
+  if query.session.clashing_kind() is some(kind) {
+    fail bad_query(
+      "the same {kind} event would both start and end a session, "
+        + "but a start already finishes the session before it"
+    )
+  }
+
+  query
+}
+
+fn bad_query(reason: Str) -> Refused { Refused { reason: "bad query: {reason}" } }
+
+// Fails with a json.Error that says where the mistake is.
+fn read_query(source: [u8]) -> Query {
   document = json.parse_with(source, json.Options { allow_comments: true })
   root = document.root()
   root.deny_unknown_names(["session", "steps", "within", "disqualify"])
@@ -76,7 +94,7 @@ fn read_pattern(node: json.Node) -> Pattern {
 
 // A kind for which an end matches every event that a start does, or the reverse. Each event that
 // matches both would be a whole session by itself.
-pub fn Boundaries.clashing_kind(self) -> Name? {
+fn Boundaries.clashing_kind(self) -> Name? {
   @start.first_where(start => @end.any(end => start.covers(end) or end.covers(start)))?.kind
 }
 

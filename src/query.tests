@@ -2,7 +2,7 @@ const valid = `"session":{"start":["on"]},"steps":["a"],"within":"1s"`
 
 // What's wrong with the valid query, once `before` has been replaced in it.
 fn problem(before: Str, after: Str) -> Text {
-  _ = Query.parse("\{" + valid.replace(before, after) + "}") catch e { return e.public_message() }
+  _ = Query.parse("\{" + valid.replace(before, after) + "}") catch e { return e.reason }
   "accepted"
 }
 

@@ -18,6 +18,12 @@ pub fn open_to_read(store: Store, saved: SavedQuery) -> SessionLog {
   verified(store.open_file(saved.log_file), saved)
 }
 
+// Reads all of a query's log to look for damage, unless the query has been dropped meanwhile.
+pub fn check(store: Store, saved: SavedQuery) {
+  handle = store.open_unless_removed(saved.log_file) else return
+  verified(handle, saved).each_session(_ => {})
+}
+
 pub fn open_to_append(store: Store, saved: SavedQuery) -> SessionLog {
   from store
 

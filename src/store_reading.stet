@@ -27,7 +27,13 @@ fn Store.hold(edit self, number: Size) -> Bool {
   true
 }
 
-// Whether a writer has given this file up since the store was opened.
-pub fn Store.has_removed(self, number: Size) -> Bool {
-  not read_manifest(@folder).files().has(number)
+// For a reader that goes through more files than it could hold open, such as every query's log.
+pub fn Store.open_unless_removed(self, number: Size) -> Handle? {
+  @open_file(number) catch io.Error(error) {
+    if error.reason is :missing and @has_removed(number) { return none }
+    fail error
+  }
 }
+
+// Whether a writer has given this file up since the store was opened.
+fn Store.has_removed(self, number: Size) -> Bool { not read_manifest(@folder).files().has(number) }
