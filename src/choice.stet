@@ -26,6 +26,7 @@ pub Condition is FromText {
   }
 }
 
+// A session is chosen if it passes both tests below. The second needs its values to be looked up.
 pub data Choice {
   since: Moment? = none,
   until: Moment? = none,
@@ -34,7 +35,7 @@ pub data Choice {
 }
 
 // Whether it began at a chosen time, on a chosen console.
-pub fn Choice.covers(self, session: Session) -> Bool {
+pub fn Choice.accepts_time_and_console(self, session: Session) -> Bool {
   began = session.first.time
   if @since is some(since) and began < since { return false }
   if @until is some(until) and began >= until { return false }
@@ -43,6 +44,6 @@ pub fn Choice.covers(self, session: Session) -> Bool {
 }
 
 // Whether a session meets every condition, given its values for their fields.
-pub fn Choice.accepts(self, values: [Value]) -> Bool {
+pub fn Choice.accepts_values(self, values: [Value]) -> Bool {
   values == @conditions.map(condition => condition.value)
 }

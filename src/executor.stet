@@ -119,9 +119,9 @@ pub fn catch_up(edit store: Store, name: Name) -> ignorable ProofOnly<Run> {
 }
 
 // Passes on the sessions as of the query's last run: the finished ones, and then the pending.
-pub fn each_session<E>(store: Store, saved: SavedQuery, handle: fn(Session) fails E) {
-  session_log.open_to_read(store, saved).each_session(handle)
-  for session in saved.splitter.pending() { handle(session) }
+pub fn each_session<E>(store: Store, saved: SavedQuery, visit: fn(Session) fails E) {
+  session_log.open_to_read(store, saved).each_session(visit)
+  for session in saved.splitter.pending() { visit(session) }
 }
 
 // Passes on those that were chosen, in the same order, each with its values for these fields.
@@ -130,24 +130,26 @@ pub fn each_chosen<E>(
   saved: SavedQuery,
   choice: Choice,
   fields: [Field],
-  handle: fn(Session, [Value]) fails E,
+  visit: fn(Session, [Value]) fails E,
 ) {
   needed = fields + choice.conditions.map(condition => condition.field)
   if needed.is_empty() {
-    return each_session(store, saved, session => if choice.covers(session) { handle(session, []) })
+    return each_session(store, saved, session => if choice.accepts_time_and_console(session) {
+      visit(session, [])
+    })
   }
 
   var finder = Finder.new(needed)
   each_session(store, saved, session => {
-    if choice.covers(session) { finder.add(session, saved.next_id) }
+    if choice.accepts_time_and_console(session) { finder.add(session, saved.next_id) }
   })
 
   finder.search(store)
   each_session(store, saved, session => {
-    if not choice.covers(session) { return }
+    if not choice.accepts_time_and_console(session) { return }
 
     found = finder.values(session)
-    if choice.accepts(found[fields.size..]) { handle(session, found[..fields.size]) }
+    if choice.accepts_values(found[fields.size..]) { visit(session, found[..fields.size]) }
   })
 }
 

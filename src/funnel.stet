@@ -1,4 +1,4 @@
-// Counts how many sessions reached each step, and groups them by the place where they stopped.
+// Counts how many sessions reached each step, and sorts them by the place where they stopped.
 import ./sessions { Session }
 
 // `reached[n]` is the number of sessions that reached at least n steps, so `reached[0]` is all.
@@ -117,19 +117,19 @@ pub fn outcome(session: Session, step_count: Size) -> Outcome {
 pub data Place { steps: Size, outcome: Outcome }
 
 // The sessions that stopped at one place.
-pub type Group { pub readonly by_console: Map<Size, Int> = Map(), latest: Heap<Session> = Heap() }
+pub type Stops { pub readonly by_console: Map<Size, Int> = Map(), latest: Heap<Session> = Heap() }
 
-pub fn Group.count(self) -> Int { @by_console.values().sum() }
+pub fn Stops.count(self) -> Int { @by_console.values().sum() }
 
 // The newest comes first.
-pub fn Group.examples(self) -> List<Session> { @latest.unordered().sorted_by(began).reversed() }
+pub fn Stops.examples(self) -> List<Session> { @latest.unordered().sorted_by(began).reversed() }
 
 // Sessions are saved in an order that depends on when the query ran, and examples mustn't.
 fn began(session: Session) -> (Moment, Size) { (session.first.time, session.first.id) }
 
 fn is_older(a: Session, b: Session) -> Bool { began(a) < began(b) }
 
-fn Group.add(edit self, session: Session, max_examples: Size) {
+fn Stops.add(edit self, session: Session, max_examples: Size) {
   @by_console.increment(session.console)
   @latest.push(session, is_older)
   if @latest.size > max_examples { @latest.pop(is_older) }
@@ -138,7 +138,7 @@ fn Group.add(edit self, session: Session, max_examples: Size) {
 pub type Tally {
   max_examples: Size,
   pub readonly counts: Counts,
-  pub readonly places: Map<Place, Group> = Map(),
+  pub readonly places: Map<Place, Stops> = Map(),
 }
 
 pub fn Tally.new(step_count: Size, max_examples: Size) -> Tally {
@@ -152,5 +152,5 @@ pub fn Tally.add(edit self, session: Session) {
 
   @counts.add(session)
   place = Place { steps: session.chain.size, outcome: outcome(session, @counts.step_count) }
-  @places.get_or_insert(place, Group {}).add(session, @max_examples)
+  @places.get_or_insert(place, Stops {}).add(session, @max_examples)
 }

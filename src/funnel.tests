@@ -28,7 +28,7 @@ test "an obstacle explains a stop better than the session's ending does" {
 test "a place keeps its latest examples, in whatever order they come" {
   var tally = Tally.new(2, max_examples: 2)
   for id in [3, 8, 1, 5] { tally.add(session(id, 1, :idle(mark(9)))) }
-  group = tally.places[Place { steps: 1, outcome: :idle }]
-  expect group.examples().map(example => example.first.id) == [8, 5]
-  expect group.by_console == Map.of_pairs([(1, 3), (0, 1)])
+  stops = tally.places[Place { steps: 1, outcome: :idle }]
+  expect stops.examples().map(example => example.first.id) == [8, 5]
+  expect stops.by_console == Map.of_pairs([(1, 3), (0, 1)])
 }

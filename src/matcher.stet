@@ -29,8 +29,8 @@ pub fn Matcher.new(patterns: [Pattern]) -> Matcher {
 }
 
 // Passes on the position of each pattern that an event with these fields matches, in no set order.
-pub fn Matcher.each_match(self, stored: Str, handle: fn(Size)) {
-  for position in @nodes[0].patterns { handle(position) }
+pub fn Matcher.each_match(self, stored: Str, visit: fn(Size)) {
+  for position in @nodes[0].patterns { visit(position) }
 
   // Fields are parsed only if a pattern asks about them.
   if stored.is_empty() or @nodes.size == 1 { return }
@@ -39,7 +39,7 @@ pub fn Matcher.each_match(self, stored: Str, handle: fn(Size)) {
   var at: Size = 0, reached = List<Size>()
   loop {
     @nodes[at].each_child(document.root(), child => {
-      for position in @nodes[child].patterns { handle(position) }
+      for position in @nodes[child].patterns { visit(position) }
       if not @nodes[child].children.is_empty() { reached.push(child) }
     })
 
@@ -48,18 +48,18 @@ pub fn Matcher.each_match(self, stored: Str, handle: fn(Size)) {
 }
 
 // Passes on the children that these fields lead to. It goes through whichever has fewer names.
-fn Node.each_child(self, fields: json.Node, handle: fn(Size)) {
+fn Node.each_child(self, fields: json.Node, visit: fn(Size)) {
   if @children.size == 1 or @children.size <= members(fields).count() {
     for name, by_value in @children {
       if field_value(fields, name) is some(value) and by_value.get(value) is some(child) {
-        handle(child)
+        visit(child)
       }
     }
   } else {
     for member in members(fields) {
       by_value = @children.get(member.name) else continue
       if field_value(fields, member.name) is some(value) and by_value.get(value) is some(child) {
-        handle(child)
+        visit(child)
       }
     }
   }

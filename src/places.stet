@@ -1,7 +1,7 @@
 // The part of a report that says where sessions stopped, with examples of their events.
 import time
 import unicode
-import ./funnel { Group, Place, Tally }
+import ./funnel { Stops, Place, Tally }
 import ./lookup
 import ./manifest { Manifest }
 import ./query { Query }
@@ -27,7 +27,7 @@ pub fn describe(store: Store, query: Query, tally: Tally) -> Text {
   )
 
   // The examples' events are read together, since most of them share a few indexes.
-  examples = tally.places.values().flat_map(group => group.examples())
+  examples = tally.places.values().flat_map(stops => stops.examples())
   last_heard =
     lookup.last_id_per_span(store, examples.map(session => heard_span(store.manifest, session)))
   stories = Map.of(
@@ -41,10 +41,10 @@ pub fn describe(store: Store, query: Query, tally: Tally) -> Text {
 
   var out = ""
   for place in places {
-    group = tally.places[place]
-    out.add("\n{heading(query, place)}: {group.count().with_noun("session", "sessions")}\n")
-    out.add("  on {busiest_consoles(store.manifest, group)}\n")
-    for session in group.examples() {
+    stops = tally.places[place]
+    out.add("\n{heading(query, place)}: {stops.count().with_noun("session", "sessions")}\n")
+    out.add("  on {busiest_consoles(store.manifest, stops)}\n")
+    for session in stops.examples() {
       out.add(example(store.manifest, session, stories[session.first.id], events))
     }
   }
@@ -65,8 +65,8 @@ fn heading(query: Query, place: Place) -> Text {
   }
 }
 
-fn busiest_consoles(manifest: Manifest, group: Group) -> Text {
-  counts = group.by_console
+fn busiest_consoles(manifest: Manifest, stops: Stops) -> Text {
+  counts = stops.by_console
     .map((console, count) => (safe(manifest.consoles[console].name), count))
     .sorted_by(((name, count)) => (-count, name[..]))
   named = counts.first_items(max_consoles_named)

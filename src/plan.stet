@@ -54,7 +54,7 @@ type Head { id: Size, source: Size, at: Size }
 fn is_earlier(a: Head, b: Head) -> Bool { a.id < b.id }
 
 // Passes on the segment's events from the id `from`, apart from those that can't matter.
-pub fn Plan.scan(self, segment: Segment, from: Size, handle: fn(Signal)) {
+pub fn Plan.scan(self, segment: Segment, from: Size, visit: fn(Signal)) {
   var sources = List<Source>(), heads = Heap<Head>()
   for listing in segment.listings() {
     rules = @rules_by_kind.get(listing.kind) else continue
@@ -74,13 +74,13 @@ pub fn Plan.scan(self, segment: Segment, from: Size, handle: fn(Signal)) {
     if timeline is some(all) {
       for id in next_id..(heads.peek()?.id else segment.summary.end_id()) {
         mark = Mark { id, time: all.times[id - first_id] }
-        handle(Signal { console: all.consoles[id - first_id], sighting: Sighting { mark } })
+        visit(Signal { console: all.consoles[id - first_id], sighting: Sighting { mark } })
       }
     }
 
     head = heads.pop(is_earlier) else return
     source = sources[head.source]
-    handle(source.signal(head.at))
+    visit(source.signal(head.at))
     next_id = head.id + 1
     if source.index.ids.get(head.at + 1) is some(id) {
       heads.push(Head { id, source: head.source, at: head.at + 1 }, is_earlier)

@@ -95,9 +95,9 @@ pub fn SessionLog.append(edit self, sessions: List<Session>) {
 
 pub fn SessionLog.sync(self) { @handle.file().sync() }
 
-pub fn SessionLog.each_session<E>(self, handle: fn(Session) fails E) {
+pub fn SessionLog.each_session<E>(self, visit: fn(Session) fails E) {
   var at: Size = 0
   while at < @size {
-    for session in blocks.read<List<Session>>(@handle.file(), edit at) { handle(session) }
+    for session in blocks.read<List<Session>>(@handle.file(), edit at) { visit(session) }
   }
 }

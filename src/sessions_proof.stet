@@ -7,92 +7,105 @@ pub spec fn Splitter.has_split(self, query: Query, past: Past) -> Bool {
   agrees(@open.get(past.history.console), past.saved, query, past.history)
 }
 
-spec fn agrees(open: OpenSession?, saved: [Session], query: Query, past: History) -> Bool {
+spec fn agrees(open: OpenSession?, saved: [Session], query: Query, history: History) -> Bool {
   opaque
 
-  count = past.events.size
-  firsts = beginnings(query, past, count)
-  are_finished(saved, query, past, firsts)
+  count = history.events.size
+  firsts = beginnings(query, history, count)
+  are_finished(saved, query, history, firsts)
     and if open is some(session) {
-      firsts.size == saved.size + 1 and is_open(session, query, past, firsts[saved.size])
+      firsts.size == saved.size + 1 and is_open(session, query, history, firsts[saved.size])
     } else {
       firsts.size == saved.size
         and if query.session.start.is_empty() {
-          count == 0 or boundary_after(query, past, count - 1) is not none
+          count == 0 or boundary_after(query, history, count - 1) is not none
         }
     }
 }
 
-spec fn are_finished(saved: [Session], query: Query, past: History, firsts: [Int]) -> Bool {
+spec fn are_finished(saved: [Session], query: Query, history: History, firsts: [Int]) -> Bool {
   saved.size <= firsts.size and every n, session in saved {
-    session.ending is not none and is_session(session, query, past, firsts[n])
+    session.ending is not none and is_session(session, query, history, firsts[n])
   }
 }
 
 // The session has followed the events from `first` to `last`, with no boundary between them.
-spec fn holds(open: OpenSession, query: Query, past: History, first: Int, last: Int) -> Bool {
-  0 <= first <= last < past.events.size
-    and open.first == past.events[first].sighting.mark
-    and open.last == past.events[last].sighting.mark
-    and (every at in first..last { boundary_after(query, past, at) is none })
-    and attempts.has_followed(open.tracker, sightings(past.events[first..last + 1]), query.within)
+spec fn holds(open: OpenSession, query: Query, history: History, first: Int, last: Int) -> Bool {
+  0 <= first <= last < history.events.size
+    and open.first == history.events[first].sighting.mark
+    and open.last == history.events[last].sighting.mark
+    and (every at in first..last { boundary_after(query, history, at) is none })
+    and attempts.has_followed(
+      open.tracker,
+      sightings(history.events[first..last + 1]),
+      query.within,
+    )
 }
 
-spec fn is_open(open: OpenSession, query: Query, past: History, first: Int) -> Bool {
-  last = past.events.size - 1
-  holds(open, query, past, first, last) and boundary_after(query, past, last) is none
+spec fn is_open(open: OpenSession, query: Query, history: History, first: Int) -> Bool {
+  last = history.events.size - 1
+  holds(open, query, history, first, last) and boundary_after(query, history, last) is none
 }
 
-// `later` carries on from `past`, and keeps the promise that its clock made.
-spec fn continues(past: History, later: History) -> Bool {
-  later.console == past.console
-    and past.events.is_prefix_of(later.events)
-    and past.clock <= (later.events.get(past.events.size)?.sighting.mark.time else later.clock)
+// `later` carries on from `history`, and keeps the promise that its clock made.
+spec fn continues(history: History, later: History) -> Bool {
+  later.console == history.console
+    and history.events.is_prefix_of(later.events)
+    and history.clock
+      <= (later.events.get(history.events.size)?.sighting.mark.time else later.clock)
 }
 
-proof fn boundaries_stay(query: Query, past: History, later: History) {
-  require continues(past, later)
-  claim every at in 0..past.events.size {
-    if at < past.events.size - 1 or boundary_after(query, past, at) is not none {
-      boundary_after(query, later, at) == boundary_after(query, past, at)
+proof fn boundaries_stay(query: Query, history: History, later: History) {
+  require continues(history, later)
+  claim every at in 0..history.events.size {
+    if at < history.events.size - 1 or boundary_after(query, history, at) is not none {
+      boundary_after(query, later, at) == boundary_after(query, history, at)
     }
   }
 }
 
-proof fn beginnings_stay(query: Query, past: History, later: History, count: Int) {
-  require continues(past, later), count <= past.events.size
-  claim beginnings(query, later, count) == beginnings(query, past, count)
+proof fn beginnings_stay(query: Query, history: History, later: History, count: Int) {
+  require continues(history, later), count <= history.events.size
+  claim beginnings(query, later, count) == beginnings(query, history, count)
 
-  if count > 0 { beginnings_stay(query, past, later, count - 1) }
+  if count > 0 { beginnings_stay(query, history, later, count - 1) }
 }
 
 // A finished session is still right, whatever comes after it.
-proof fn session_stays(session: Session, query: Query, past: History, later: History, first: Int) {
-  require continues(past, later),
+proof fn session_stays(
+  session: Session,
+  query: Query,
+  history: History,
+  later: History,
+  first: Int,
+) {
+  require continues(history, later),
     session.ending is not none,
-    is_session(session, query, past, first)
+    is_session(session, query, history, first)
   claim is_session(session, query, later, first)
 
-  prove every last in first..past.events.size {
-    if runs_between(session, query, past, first, last) { is_session(session, query, later, first) }
+  prove every last in first..history.events.size {
+    if runs_between(session, query, history, first, last) {
+      is_session(session, query, later, first)
+    }
   } by {
-    boundaries_stay(query, past, later)
-    prove later.events[first..last + 1] == past.events[first..last + 1]
+    boundaries_stay(query, history, later)
+    prove later.events[first..last + 1] == history.events[first..last + 1]
   }
 }
 
 proof fn finished_stay(
   saved: [Session],
   query: Query,
-  past: History,
+  history: History,
   later: History,
   firsts: [Int],
 ) {
-  require continues(past, later), are_finished(saved, query, past, firsts)
+  require continues(history, later), are_finished(saved, query, history, firsts)
   claim are_finished(saved, query, later, firsts)
 
   prove every n, session in saved { is_session(session, query, later, firsts[n]) } by {
-    session_stays(session, query, past, later, firsts[n])
+    session_stays(session, query, history, later, firsts[n])
   }
 }
 
@@ -107,17 +120,17 @@ proof fn summary_is_session(
   session: Session,
   open: OpenSession,
   query: Query,
-  past: History,
+  history: History,
   first: Int,
   last: Int,
 ) {
-  require holds(open, query, past, first, last)
-  require summarizes(session, open, past.console, boundary_after(query, past, last))
-  require session.ending is not none or last == past.events.size - 1
-  claim is_session(session, query, past, first)
+  require holds(open, query, history, first, last)
+  require summarizes(session, open, history.console, boundary_after(query, history, last))
+  require session.ending is not none or last == history.events.size - 1
+  claim is_session(session, query, history, first)
 
   // The tracker has followed just this session's events, so the proof about chains applies to them.
-  attempts.best_is_furthest(open.tracker, sightings(past.events[first..last + 1]), query.within)
+  attempts.best_is_furthest(open.tracker, sightings(history.events[first..last + 1]), query.within)
 }
 
 // What one call did to a console's open session, and the sessions that it finished.
@@ -139,16 +152,17 @@ proof fn waiting_agrees(
   change: Change,
   saved: [Session],
   query: Query,
-  past: History,
+  history: History,
   now: Moment,
 ) {
-  require agrees(change.before, saved, query, past), has_waited(change, query, past.console, now)
-  claim agrees(change.after, saved + change.added, query, past.until(now))
+  require agrees(change.before, saved, query, history),
+    has_waited(change, query, history.console, now)
+  claim agrees(change.after, saved + change.added, query, history.until(now))
 
-  later = past.until(now)
-  count = past.events.size
-  firsts = beginnings(query, past, count)
-  finished_stay(saved, query, past, later, firsts)
+  later = history.until(now)
+  count = history.events.size
+  firsts = beginnings(query, history, count)
+  finished_stay(saved, query, history, later, firsts)
   if change.before is some(open) and change.after is none {
     summary_is_session(change.added[0], open, query, later, firsts[saved.size], count - 1)
   }
@@ -210,10 +224,10 @@ spec fn has_closed(change: Change, joined: OpenSession?, next: Signal) -> Bool {
     }
 }
 
-proof fn new_session_holds(session: OpenSession, query: Query, past: History, next: Signal) {
+proof fn new_session_holds(session: OpenSession, query: Query, history: History, next: Signal) {
   require session.first == next.sighting.mark, session.last == next.sighting.mark
   require attempts.has_observed(Tracker.new(), session.tracker, next.sighting, query.within)
-  claim holds(session, query, past.with_event(next), past.events.size, past.events.size)
+  claim holds(session, query, history.with_event(next), history.events.size, history.events.size)
 
   // A new tracker carries nothing over from the session before.
   attempts.follows_nothing(query.within)
@@ -223,17 +237,17 @@ proof fn longer_session_holds(
   open: OpenSession,
   session: OpenSession,
   query: Query,
-  past: History,
+  history: History,
   next: Signal,
   first: Int,
 ) {
-  require is_open(open, query, past, first), past.clock == next.sighting.mark.time
+  require is_open(open, query, history, first), history.clock == next.sighting.mark.time
   require not next.is_start, has_joined(open, session, query, next)
-  claim holds(session, query, past.with_event(next), first, past.events.size)
-  claim not begins_at(query, past.with_event(next), past.events.size)
+  claim holds(session, query, history.with_event(next), first, history.events.size)
+  claim not begins_at(query, history.with_event(next), history.events.size)
 
-  count = past.events.size
-  heard = sightings(past.events[first..count])
+  count = history.events.size
+  heard = sightings(history.events[first..count])
   attempts.follows_next(open.tracker, session.tracker, heard, next.sighting, query.within)
 }
 
@@ -242,19 +256,19 @@ proof fn event_agrees(
   joined: OpenSession?,
   saved: [Session],
   query: Query,
-  past: History,
+  history: History,
   next: Signal,
 ) {
-  require agrees(change.before, saved, query, past)
-  require past.console == next.console, past.clock == next.sighting.mark.time
+  require agrees(change.before, saved, query, history)
+  require history.console == next.console, history.clock == next.sighting.mark.time
   require has_joined(change.before, joined, query, next), has_closed(change, joined, next)
-  claim agrees(change.after, saved + change.added, query, past.with_event(next))
+  claim agrees(change.after, saved + change.added, query, history.with_event(next))
 
-  later = past.with_event(next)
-  count = past.events.size
-  firsts = beginnings(query, past, count)
-  beginnings_stay(query, past, later, count)
-  finished_stay(saved, query, past, later, firsts)
+  later = history.with_event(next)
+  count = history.events.size
+  firsts = beginnings(query, history, count)
+  beginnings_stay(query, history, later, count)
+  finished_stay(saved, query, history, later, firsts)
   if next.is_start and change.before is some(open) {
     summary_is_session(change.added[0], open, query, later, firsts[saved.size], count - 1)
   }
@@ -263,9 +277,9 @@ proof fn event_agrees(
   if joined is some(session) {
     first = if is_new { count } else { firsts[saved.size] }
     if not is_new and change.before is some(open) {
-      longer_session_holds(open, session, query, past, next, first)
+      longer_session_holds(open, session, query, history, next, first)
     } else {
-      new_session_holds(session, query, past, next)
+      new_session_holds(session, query, history, next)
     }
   }
 }
@@ -300,41 +314,41 @@ proof fn pending_completes(splitter: Splitter, pending: [Session], query: Query,
 proof fn session_goes_back(
   session: Session,
   query: Query,
-  past: History,
+  history: History,
   clock: Moment,
   first: Int,
 ) {
-  require is_session(session, query, past, first), session.ending is not none
-  require clock <= past.clock, not session.reopens_at(query, clock)
-  claim is_session(session, query, History { ..past, clock }, first)
+  require is_session(session, query, history, first), session.ending is not none
+  require clock <= history.clock, not session.reopens_at(query, clock)
+  claim is_session(session, query, History { ..history, clock }, first)
 }
 
-proof fn none_begins_after_last(query: Query, past: History, count: Int) {
+proof fn none_begins_after_last(query: Query, history: History, count: Int) {
   claim every at in 0..count {
-    if begins_at(query, past, at) {
-      beginnings(query, past, count).last() is some(last) and at <= last
+    if begins_at(query, history, at) {
+      beginnings(query, history, count).last() is some(last) and at <= last
     }
   }
 
-  if count > 0 { none_begins_after_last(query, past, count - 1) }
+  if count > 0 { none_begins_after_last(query, history, count - 1) }
 }
 
 proof fn earlier_agrees(
   open: OpenSession?,
   saved: [Session],
   query: Query,
-  past: History,
+  history: History,
   clock: Moment,
 ) {
-  require agrees(open, saved, query, past), clock <= past.clock
+  require agrees(open, saved, query, history), clock <= history.clock
   require every session in saved { not session.reopens_at(query, clock) }
-  claim agrees(open, saved, query, History { ..past, clock })
+  claim agrees(open, saved, query, History { ..history, clock })
 
-  earlier = History { ..past, clock }
-  count = past.events.size
-  firsts = beginnings(query, past, count)
+  earlier = History { ..history, clock }
+  count = history.events.size
+  firsts = beginnings(query, history, count)
   prove every n, session in saved { is_session(session, query, earlier, firsts[n]) } by {
-    session_goes_back(session, query, past, clock, firsts[n])
+    session_goes_back(session, query, history, clock, firsts[n])
   }
 
   // Without start events, the last session takes in the last event, which so keeps its boundary.

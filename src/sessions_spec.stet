@@ -32,59 +32,69 @@ pub spec fn Past.until(self, now: Moment, added: [Session]) -> Past {
 }
 
 // There's one session for each event that begins one, in their order, and there are no others.
-pub spec fn are_sessions(found: [Session], query: Query, past: History) -> Bool {
-  firsts = beginnings(query, past, past.events.size)
+pub spec fn are_sessions(found: [Session], query: Query, history: History) -> Bool {
+  firsts = beginnings(query, history, history.events.size)
   found.size == firsts.size
-    and every n, session in found { is_session(session, query, past, firsts[n]) }
+    and every n, session in found { is_session(session, query, history, firsts[n]) }
 }
 
 // The positions where sessions begin, among the first `count` events.
-spec fn beginnings(query: Query, past: History, count: Int) -> [Int] {
+spec fn beginnings(query: Query, history: History, count: Int) -> [Int] {
   if count <= 0 { return [] }
 
-  earlier = beginnings(query, past, count - 1)
-  if begins_at(query, past, count - 1) { earlier + [count - 1] } else { earlier }
+  earlier = beginnings(query, history, count - 1)
+  if begins_at(query, history, count - 1) { earlier + [count - 1] } else { earlier }
 }
 
 // A session begins with a start event. If the query lists none, it begins with the console's first
 // event, or the first after a boundary.
-spec fn begins_at(query: Query, past: History, at: Int) -> Bool {
-  event = past.events.get(at) else return false
+spec fn begins_at(query: Query, history: History, at: Int) -> Bool {
+  event = history.events.get(at) else return false
   event.is_start
     or (query.session.start.is_empty()
-      and (at == 0 or boundary_after(query, past, at - 1) is not none))
+      and (at == 0 or boundary_after(query, history, at - 1) is not none))
 }
 
 // What makes this event the last of its session, if anything does yet.
-spec fn boundary_after(query: Query, past: History, at: Int) -> Ending? {
-  event = past.events.get(at) else return none
+spec fn boundary_after(query: Query, history: History, at: Int) -> Ending? {
+  event = history.events.get(at) else return none
   mark = event.sighting.mark
   if event.is_end { return :ended(mark) }
 
-  next = past.events.get(at + 1)
-  silence = (next?.sighting.mark.time else past.clock) - mark.time
+  next = history.events.get(at + 1)
+  silence = (next?.sighting.mark.time else history.clock) - mark.time
   if query.session.idle is some(idle) and silence > idle { return :idle(mark) }
 
   if next is some(start) and start.is_start { :restarted(start.sighting.mark) } else { none }
 }
 
-spec fn is_session(session: Session, query: Query, past: History, first: Int) -> Bool {
+spec fn is_session(session: Session, query: Query, history: History, first: Int) -> Bool {
   opaque
 
-  any last in first..past.events.size { runs_between(session, query, past, first, last) }
+  any last in first..history.events.size { runs_between(session, query, history, first, last) }
 }
 
 // The session runs to its first boundary, and is pending just if it has met none. Its own events
 // are in order, and its chain is the furthest valid one among them.
-spec fn runs_between(session: Session, query: Query, past: History, first: Int, last: Int) -> Bool {
-  0 <= first <= last < past.events.size
-    and session.console == past.console
-    and session.first == past.events[first].sighting.mark
-    and (every at in first..last { boundary_after(query, past, at) is none })
-    and session.ending == boundary_after(query, past, last)
-    and (session.ending is not none or last == past.events.size - 1)
-    and attempts.is_in_order(sightings(past.events[first..last + 1]))
-    and attempts.is_furthest(session.chain, sightings(past.events[first..last + 1]), query.within)
+spec fn runs_between(
+  session: Session,
+  query: Query,
+  history: History,
+  first: Int,
+  last: Int,
+) -> Bool {
+  0 <= first <= last < history.events.size
+    and session.console == history.console
+    and session.first == history.events[first].sighting.mark
+    and (every at in first..last { boundary_after(query, history, at) is none })
+    and session.ending == boundary_after(query, history, last)
+    and (session.ending is not none or last == history.events.size - 1)
+    and attempts.is_in_order(sightings(history.events[first..last + 1]))
+    and attempts.is_furthest(
+      session.chain,
+      sightings(history.events[first..last + 1]),
+      query.within,
+    )
 }
 
 spec fn sightings(events: [Signal]) -> [Sighting] { events.map(event => event.sighting) }
@@ -153,16 +163,16 @@ pub proof fn clock_can_go_back(splitter: Splitter, query: Query, past: Past, clo
 pub proof fn ids_cover_own_events(
   session: Session,
   query: Query,
-  past: History,
+  history: History,
   first: Int,
   last: Int,
   next_id: Size,
 ) {
-  require runs_between(session, query, past, first, last)
-  require attempts.is_in_order(sightings(past.events))
-  require every event in past.events { event.sighting.mark.id < next_id }
-  claim session.span(next_id).console == past.console
-  claim every at, event in past.events {
+  require runs_between(session, query, history, first, last)
+  require attempts.is_in_order(sightings(history.events))
+  require every event in history.events { event.sighting.mark.id < next_id }
+  claim session.span(next_id).console == history.console
+  claim every at, event in history.events {
     session.span(next_id).has(event.sighting.mark.id) == (first <= at <= last)
   }
 }
