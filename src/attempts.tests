@@ -75,7 +75,7 @@ test "a tracker's size is in proportion to its events" (attempts: List<(u8, Bool
   }
 }
 
-// How earlier releases followed a session, which took space for the square of its steps.
+// How a session was followed up to format 3, which took space for the square of its steps.
 fn TrackerV1.observe(edit self, sighting: Sighting, limit: Duration) {
   if sighting.disqualifier is some(pattern) {
     @live.clear()

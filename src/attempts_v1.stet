@@ -1,7 +1,7 @@
-// The layout that a Tracker was saved in before, and how it's converted as it's read.
+// The layout of a Tracker up to format 3 (manifest.stet), and how it's converted as it's read.
 part of attempts
 
-// Earlier releases saved a chain for each step, even if it was just the beginning of the next one.
+// It has a chain for each step, even if that's just the beginning of the next one.
 type TrackerV1 { live: List<Chain> = [], best: List<Mark> = [], obstacle: Obstacle? = none }
   claim every step, chain in @live { chain.size == step + 1 }
 

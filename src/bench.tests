@@ -153,7 +153,7 @@ fn Bench.define(edit self, name: Str) {
   question = model.random_question(edit @rng, @tick)
   if question.is_refused() {
     expect refusal("define {name}", question.json()).contains("a start already finishes")
-    define_as_older_release(name, question)
+    define_in_format_3(name, question)
   } else {
     _ = howfar("define {name}", question.json())
   }
@@ -161,8 +161,8 @@ fn Bench.define(edit self, name: Str) {
   @queries[name] = Defined { question }
 }
 
-// Those took any ends, and the queries that they saved have to keep their answers.
-fn define_as_older_release(name: Str, question: Question) {
+// That format allowed any ends, and the queries saved in it have to keep their answers.
+fn define_in_format_3(name: Str, question: Question) {
   _ = howfar("define {name}", Question { ..question, end: [] }.json())
   saved = read_file_bytes("db/manifest") else panic("there's a store")
   var manifest = bytes.try_decode<Manifest>(saved[12..]) else panic("it's sound")

@@ -79,7 +79,7 @@ fn add(edit store: Store, take input: io.Reader, now: Moment) -> Added {
   :events(store.manifest.event_count() - count_before)
 }
 
-// Each row is at the last time of a console that was unsealed from an older release's seal.
+// Each row is at the last time of a console that was unsealed from a seal of format 2.
 spec fn may_lack_receipts(rows: [Row], consoles: [ConsoleState]) -> Bool {
   not rows.is_empty() and every row in rows {
     consoles.get(row.console) is some(console)

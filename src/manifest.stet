@@ -1,4 +1,14 @@
 // The manifest says all that a store holds. It's a plain value, which store.stet reads and commits.
+//
+// Stores of every format are still read. A store doesn't record its format, and may mix several,
+// since a segment is only rewritten by a merge. The numbers are just names for comments and tests.
+// Each old format also has the differences of those below it, and golden/ has stores of each.
+// - Format 1, from the first release, doesn't say which checksum belongs at each place in a file.
+//   segment.stet and session_log.stet check such files in other ways.
+// - Format 2, from before `unseal`, has seals that erased their consoles' receipts (retry.stet).
+// - Format 3 has a chain for each step of a pending session (attempts_v1.stet). Its queries may
+//   have a start that's also an end, which `define` now refuses.
+// - Format 4 is the one that's written today.
 import bytes { Bytes }
 import ./console_state { ConsoleState }
 import ./event { Event, Name }
@@ -13,7 +23,7 @@ pub data SavedQuery {
   log_size: Size = 0,  // Any bytes past this weren't committed.
   next_id: Size = 0,   // the first event that it hasn't seen
   splitter: Splitter = Splitter.new(),
-  // None until a run records it, which the first release's runs didn't.
+  // None until a run records it, which runs didn't in format 1.
   log_checksum: u32? = none,
 }
 

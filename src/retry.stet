@@ -5,8 +5,8 @@
 // - `are_receipts_sealed` is set while a seal has its clock past that time. Those batches are then
 //   too late like any other, and their receipts count again after `unseal`.
 // - `receipts_from` is the id of the first event that the receipts account for. It's 0, except
-//   from when `unseal` takes back an older release's seal, which erased them, until an event moves
-//   the clock.
+//   from when `unseal` takes back a seal of format 2 (manifest.stet), which erased them, until an
+//   event moves the clock.
 import ./batch { Batch }
 import ./lookup
 import ./segment { Row }

@@ -3,7 +3,7 @@
 // - a timeline, with just the console, time and kind of every event
 // - a directory, which says where the others are
 // The directory has the others' checksums, and the manifest has the directory's. Those are none for
-// a segment that the first release wrote.
+// a segment of format 1 (manifest.stet).
 import bytes { Bytes }
 import ./blocks { Handle }
 import ./event { Name }

@@ -27,7 +27,7 @@ pub fn with_boots(scene: fn()) {
   })
 }
 
-// Copies in a store that another release wrote. Those below are never made again.
+// Copies in a store of an old format (manifest.stet). Those below are never made again.
 pub fn with_saved_store(files: [(Str, [u8])], scene: fn()) {
   with_machine(() => {
     for (name, contents) in files { write_file("db/{name}", contents) }
@@ -35,15 +35,15 @@ pub fn with_saved_store(files: [(Str, [u8])], scene: fn()) {
   })
 }
 
-// The files that the first release wrote for `with_boots`.
+// Format 1. These are the files of `with_boots`.
 pub const first_store = embed "../golden/first_store/"
 
-// The first release ran "boot" after each of three boots, on a, b and a. So its log has three
-// blocks of one size.
+// Format 1. "boot" ran after each of three boots, on a, b and a. So its log has three blocks of one
+// size.
 pub const first_log = embed "../golden/first_log/"
 
-// The last release without `unseal` added `sealed_batches`, sealed c at 500 and the others at 50,
-// and ran "boot".
+// Format 2. It was given `sealed_batches`, c was sealed at 500 and the others at 50, and then
+// "boot" ran.
 pub const sealed_store = embed "../golden/sealed_store/"
 
 pub fn sealed_batches() -> List<Text> {
@@ -55,8 +55,8 @@ pub fn sealed_batches() -> List<Text> {
   ]
 }
 
-// The last release that saved a chain for each step added these events, and ran "boot". That has
-// the steps p, q, r and s within 10s, and `reboot` is both a start and an end.
+// Format 3. It was given these events, and then "boot" ran. That has the steps p, q, r and s within
+// 10s, and `reboot` is both a start and an end.
 //   a: on@0 p@1 q@2 r@3 p@8 q@9 p@10
 //   b: on@0 p@1 q@2 r@3 panic@4 p@5
 //   c: on@0 p@1 q@2 reboot@3 p@4 q@5 r@6 s@7
