@@ -35,7 +35,7 @@ pub type Batch {
 
 // Each console's rows are in time order. None is before its clock as that was before the batch, or
 // after its clock as it is now, and no clock has gone back. So the order holds across batches too.
-spec fn keeps_time(rows: [Row], before: [ConsoleState], now: [ConsoleState]) -> Bool {
+pub spec fn keeps_time(rows: [Row], before: [ConsoleState], now: [ConsoleState]) -> Bool {
   no_clock_goes_back(before, now)
     and (every row in rows {
       row.console < now.size

@@ -1,7 +1,7 @@
 // Adds events to a store. batch.stet says which are accepted, and retry.stet which batches are
 // stored already.
 import io
-import ./batch { Batch, parse_line }
+import ./batch { Batch, keeps_time, parse_line }
 import ./console_state { ConsoleState, no_clock_goes_back }
 import ./retry
 import ./scratch
@@ -54,7 +54,12 @@ fn add(edit store: Store, take input: io.Reader, now: Moment) -> Added {
     no_clock_goes_back(old store.manifest.consoles, store.manifest.consoles)
   }
 
-  claim if succeeds and result is :events(_) { Batch.finish returned _ }
+  // The batch that it stores is in time order, and behind none of the store's clocks.
+  claim if succeeds and result is :events(_) {
+    any Batch.finish(batch) returned _ {
+      keeps_time(batch.accepted, old store.manifest.consoles, store.manifest.consoles)
+    }
+  }
 
   // "Already stored" changes nothing, and takes a receipt for this batch's digest. The one
   // exception is a batch whose receipts may have been erased.
@@ -63,7 +68,10 @@ fn add(edit store: Store, take input: io.Reader, now: Moment) -> Added {
     identical(store.manifest, old store.manifest)
       and ((any Batch.digest(_) returned digest {
         any console in consoles { console.has_receipt(digest) }
-      }) or any retry.is_retry(_, batch) returned _ { may_lack_receipts(batch.accepted, consoles) })
+      })
+        or any retry.is_retry(_, batch) returned _ {
+          batch.too_late is none and may_lack_receipts(batch.accepted, consoles)
+        })
   }
 
   var batch = Batch.new(store), line_number = 0
