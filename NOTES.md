@@ -18,8 +18,8 @@ None.
    a later command reports.
 7. What a command has acknowledged survives a crash, and a retry stores nothing twice.
 8. A damaged file is reported, and never turned into a wrong answer. That includes a whole block or
-   file that's in the wrong place, apart from two cases that README.md describes: an older
-   manifest, and a store from the first release.
+   file that's in the wrong place, apart from two of the limits in README.md: an older manifest,
+   and a store from the first release.
 9. `unseal` takes effect for all the chosen consoles or for none, even across a crash. It moves no
    other console's clock, removes or alters no event, and keeps each console's events in time order.
 10. Commands don't disturb one another. Each works wholly on the store that STORE named when it

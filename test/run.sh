@@ -44,6 +44,8 @@ expect_exit 0 "$PROGRAM" soak add "$example/soak.jsonl"
 expect_exit 0 "$PROGRAM" soak define boot "$example/soak.json"
 expect_exit 0 "$PROGRAM" soak compare boot --by power_on.fw
 diff "$example/comparison.txt" out
+expect_exit 0 "$PROGRAM" soak run boot --where 'power_on.fw="2.1"'
+expect_text out '3 finished sessions, 1 pending'
 
 expect_exit 2 "$PROGRAM" db add missing
 expect_text err 'no such file or folder'
